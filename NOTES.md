@@ -1,0 +1,15 @@
+# Notes
+
+## Open questions about the spec
+- **What does "finer" mean for cells that aren't square, or are the same size?** The grid whose cells have the smaller area is finer. Of two with the same area, the later in the list wins.
+- **Which cells contribute to a pixel?** Every cell that owns some of the ground under it, however little, and not only those under its center. So a narrow crest can't vanish from a peak picture. A cell that only touches the pixel's edge doesn't contribute.
+- **What is the average where a pixel is partly dry, or mixes grids?** Each wet cell is weighted by the area that it owns under the pixel. One wet cell among many dry ones makes the pixel water.
+- **Is a picture heights or colors?** Heights. The caller chooses the colors.
+
+## Rules that must always hold
+1. I never see a coarse cell where a finer grid covers the same ground, even if the finer grid is dry there.
+2. Dry land never counts as water, of height zero or of whatever number my file stores for it.
+3. In peak mode, a pixel is exactly the greatest wet height among the cells that contribute to it.
+4. In average mode, a pixel is the mean height of the water under it, with no ground left out or counted twice.
+5. The cells that are listed for a pixel are just the ones that produced it.
+6. A tiny harbor grid inside an ocean doesn't cost me the memory or time of an ocean at the harbor's fineness.
