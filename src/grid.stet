@@ -1,0 +1,97 @@
+// One rectangle of simulation cells, and where it lies on the ground.
+
+import ./span { Span }
+
+// Where a grid lies, in whole units of the caller's choosing. Cell (0, 0) has the least x and y,
+// and its corner is at (x, y).
+pub data Layout { x: Int, y: Int, cell_width: Int, cell_height: Int, columns: Int, rows: Int }
+
+pub type GridError =
+  | not_positive
+  | too_large
+  | wrong_count(heights: Int, dry_flags: Int)
+  | not_finite(column: Int, row: Int)
+
+GridError is Shown {
+  fn text(self) -> Text {
+    match self {
+      :not_positive => "a grid's cell sizes, columns and rows must all be at least 1"
+      :too_large => "the grid's size or far edge doesn't fit in 64 bits"
+      :wrong_count(heights, dry_flags) =>
+        "each cell needs a height and a dry flag, but there are {heights} and {dry_flags}"
+      :not_finite(column, row) => "the wet cell at column {column}, row {row} isn't finite"
+    }
+  }
+}
+
+// What a dry cell holds in place of its height. It's below every wet height, so a search for the
+// peak needs no flags.
+pub const dry_mark = -F32.infinity()
+
+// A grid's columns, or its rows: cells of one size that fill a span of ground.
+pub data CellAxis { ground: Span, cell_size: Int } where cell_size > 0
+
+fn CellAxis.new(start: Int, cell_size: Int, count: Int) -> CellAxis {
+  if cell_size < 1 or count < 1 { fail GridError.not_positive }
+  size = cell_size.checked_mul(count) else fail GridError.too_large
+  end = start.checked_add(size) else fail GridError.too_large
+  CellAxis { ground: Span { start, end }, cell_size }
+}
+
+pub type Grid {
+  pub readonly layout: Layout,
+  internal x: CellAxis,
+  internal y: CellAxis,
+  cells: List<F32>,
+}
+
+// Both lists go row by row. A dry cell's height is discarded, so it can be anything, even NaN.
+pub fn Grid.new(layout: Layout, take heights: List<F32>, dry: [Bool]) -> Grid fails GridError {
+  claim if succeeds {
+    result.layout == layout and every i, is_dry in dry {
+      identical(water(result.cells[i]), if is_dry { none } else { some((old heights)[i]) })
+    }
+  }
+
+  x = CellAxis.new(layout.x, layout.cell_width, layout.columns)
+  y = CellAxis.new(layout.y, layout.cell_height, layout.rows)
+  if layout.columns.checked_mul(layout.rows) != heights.size or dry.size != heights.size {
+    fail :wrong_count(heights: heights.size, dry_flags: dry.size)
+  }
+
+  if first_bad_height(heights, dry) is some(i) {
+    fail :not_finite(column: i % layout.columns, row: i / layout.columns)
+  }
+
+  mark_dry(edit heights, dry)
+  Grid { layout, x, y, cells: heights }
+}
+
+simd fn first_bad_height(heights: [F32], dry: [Bool]) -> Int? {
+  require heights.size == dry.size
+
+  for i, height in heights {
+    if not (dry[i] | height.is_finite()) { return i }
+  }
+
+  none
+}
+
+simd fn mark_dry(edit heights: [F32], dry: [Bool]) {
+  require heights.size == dry.size
+
+  for i in 0..heights.size {
+    heights[i] = if dry[i] { dry_mark } else { heights[i] }
+  }
+}
+
+fn water(cell: F32) -> F32? {
+  if cell > dry_mark { cell } else { none }
+}
+
+// Returns a cell's water height, or none if it's dry.
+pub fn Grid.height_at(self, column: Int, row: Int) -> F32? {
+  require 0 <= column < @layout.columns, 0 <= row < @layout.rows
+
+  water(@cells[row * @layout.columns + column])
+}
