@@ -4,7 +4,13 @@
 pub module
 
 import ./src/grid
+import ./src/scene
+import ./src/span
+import ./src/stretches
 
 pub type Grid = grid.Grid
 pub type GridError = grid.GridError
 pub type Layout = grid.Layout
+pub type Scene = scene.Scene
+pub type Span = span.Span
+pub type Stretch = stretches.Stretch
