@@ -1,0 +1,61 @@
+// The ground that a picture shows, and where its pixels' edges fall.
+
+import ./span { Span }
+
+// A rectangle of ground, in the grids' units, and how many pixels to divide it into. Pixel (0, 0)
+// has the least x and y, as a grid's first cell does.
+pub data Viewport { x: Int, y: Int, width: Int, height: Int, columns: Int, rows: Int }
+
+pub type ViewportError = not_positive | too_large
+
+ViewportError is Shown {
+  fn text(self) -> Text {
+    match self {
+      :not_positive => "a viewport's width, height, columns and rows must all be at least 1"
+      :too_large => "the viewport's far edge, or its size times its pixels, doesn't fit in 64 bits"
+    }
+  }
+}
+
+// A picture's columns, or its rows.
+//
+// A pixel's edge needn't fall on a whole unit of ground, so positions are measured in *ticks* from
+// the viewport's edge. A unit has as many ticks as there are pixels, and a pixel has as many as
+// there are units. Every edge of a cell or a pixel is then a whole number, and nothing is rounded.
+pub data PixelAxis { ground: Span, count: Int } where count > 0 and ground.start < ground.end
+
+fn PixelAxis.new(start: Int, size: Int, count: Int) -> PixelAxis {
+  if size < 1 or count < 1 { fail ViewportError.not_positive }
+  if size.checked_mul(count) is none { fail ViewportError.too_large }
+  end = start.checked_add(size) else fail ViewportError.too_large
+  PixelAxis { ground: Span { start, end }, count }
+}
+
+pub fn PixelAxis.pixel_ticks(self) -> Int { @ground.size() }
+
+pub fn PixelAxis.ticks_to(self, point: Int) -> Int {
+  require @ground.start <= point <= @ground.end
+
+  (point - @ground.start) * @count
+}
+
+// Returns the pixels that show some of a span. One that only touches its end shows none of it.
+pub fn PixelAxis.pixels_over(self, span: Span) -> Span {
+  visible = @ground.overlap(span)
+  if visible.is_empty() { return Span { start: 0, end: 0 } }
+
+  Span {
+    start: @ticks_to(visible.start) / @pixel_ticks(),
+    end: @ticks_to(visible.end).ceil_div(@pixel_ticks()),
+  }
+}
+
+// A viewport that has been checked.
+pub data Frame { x: PixelAxis, y: PixelAxis }
+
+pub fn Frame.new(view: Viewport) -> Frame fails ViewportError {
+  x = PixelAxis.new(view.x, view.width, view.columns)
+  y = PixelAxis.new(view.y, view.height, view.rows)
+  if view.columns.checked_mul(view.rows) is none { fail :too_large }
+  Frame { x, y }
+}
