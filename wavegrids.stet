@@ -7,10 +7,14 @@ import ./src/grid
 import ./src/scene
 import ./src/span
 import ./src/stretches
+import ./src/viewport
 
 pub type Grid = grid.Grid
 pub type GridError = grid.GridError
 pub type Layout = grid.Layout
 pub type Scene = scene.Scene
+pub type Source = scene.Source
 pub type Span = span.Span
 pub type Stretch = stretches.Stretch
+pub type Viewport = viewport.Viewport
+pub type ViewportError = viewport.ViewportError

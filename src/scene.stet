@@ -1,11 +1,16 @@
 // A set of grids, with the ground already divided among them.
 
+part sources
+
 import ./grid { Grid }
+import ./span { Span }
+import ./stepping { Walk }
 import ./stretches { Footprint, Stretch }
 import ./tiles { Tile, divide_ground }
+import ./viewport { Frame, Viewport, ViewportError }
 
 // Ownership doesn't depend on the viewport, so one scene serves any number of pictures.
-pub type Scene { pub readonly grids: List<Grid>, internal tiles: List<Tile> }
+pub type Scene { pub readonly grids: List<Grid>, tiles: List<Tile> }
 
 // The grids can come in any order, and needn't line up or lie inside each other.
 pub fn Scene.new(take grids: List<Grid>) -> Scene {

@@ -1,7 +1,7 @@
 // The spec, written slowly and plainly. It looks at one point of ground at a time, and calls none
 // of the package's code.
 
-import wavegrids { Layout }
+import wavegrids { Layout, Viewport }
 
 // What a caller knows of a grid.
 pub data RawGrid { layout: Layout, heights: List<F32>, dry: List<Bool> }
@@ -23,4 +23,37 @@ pub fn cell_at(grids: [RawGrid], x: Int, y: Int) -> Cell? {
   }
 
   finest
+}
+
+pub data Part { cell: Cell, height: F32?, share: F64 }
+
+// Returns the cells under a pixel, from the giant fine grid that the package never builds.
+pub fn parts_of(grids: [RawGrid], view: Viewport, column: Int, row: Int) -> List<Part> {
+  var areas = Map<Cell, Int>()
+  for (y, tall) in units_under(view.height, view.rows, row) {
+    for (x, wide) in units_under(view.width, view.columns, column) {
+      cell = cell_at(grids, view.x + x, view.y + y) else continue
+      areas.get_or_insert(cell, 0) += wide * tall
+    }
+  }
+
+  parts = areas.map((cell, area) => {
+    raw = grids[cell.grid]
+    i = cell.row * raw.layout.columns + cell.column
+    height: F32? = if raw.dry[i] { none } else { raw.heights[i] }
+    Part { cell, height, share: F64(area) / F64(view.width * view.height) }
+  })
+
+  parts.sorted_by(each => (each.cell.grid, each.cell.row, each.cell.column))
+}
+
+// Returns each unit that a pixel overlaps, and by how much, in units of 1 / pixels.
+fn units_under(size: Int, pixels: Int, pixel: Int) -> List<(Int, Int)> {
+  var units = List<(Int, Int)>()
+  for unit in 0..size {
+    overlap = min((unit + 1) * pixels, (pixel + 1) * size) - max(unit * pixels, pixel * size)
+    if overlap > 0 { units.push((unit, overlap)) }
+  }
+
+  units
 }

@@ -1,7 +1,7 @@
 // Scenes for the tests.
 
 import random
-import wavegrids { Grid, Layout, Scene }
+import wavegrids { Grid, Layout, Scene, Viewport }
 import ./model { RawGrid }
 
 pub fn scene_of(grids: [RawGrid]) -> Scene {
@@ -41,4 +41,27 @@ pub fn any_cells(edit rng: random.Rng, layout: Layout) -> RawGrid {
   }
 
   RawGrid { layout, heights, dry }
+}
+
+// A view of some of `any_grids`. Each axis may enlarge or combine, by a ratio that's seldom whole.
+pub fn any_view(edit rng: random.Rng) -> Viewport {
+  Viewport {
+    x: rng.below(16) - 14,
+    y: rng.below(16) - 14,
+    width: 1 + rng.below(32),
+    height: 1 + rng.below(32),
+    columns: 1 + rng.below(1 + rng.below(40)),
+    rows: 1 + rng.below(1 + rng.below(60)),
+  }
+}
+
+// Four coarse cells at heights 1, 2, 3 and 4. A fine grid of two cells, one of them dry, lies in
+// the middle of the first.
+pub fn harbor() -> Scene {
+  sea = Layout { x: 0, y: 0, cell_width: 4, cell_height: 4, columns: 2, rows: 2 }
+  quay = Layout { x: 1, y: 1, cell_width: 1, cell_height: 2, columns: 2, rows: 1 }
+  Scene.new([
+    Grid.new(sea, [1.0, 2.0, 3.0, 4.0], [false; 4]),
+    Grid.new(quay, [8.0, 50.0], [false, true]),
+  ])
 }
