@@ -4,6 +4,7 @@
 pub module
 
 import ./src/grid
+import ./src/picture
 import ./src/scene
 import ./src/span
 import ./src/stretches
@@ -12,6 +13,9 @@ import ./src/viewport
 pub type Grid = grid.Grid
 pub type GridError = grid.GridError
 pub type Layout = grid.Layout
+pub type Mode = scene.Mode
+pub type Picture = picture.Picture
+pub type Pixel = picture.Pixel
 pub type Scene = scene.Scene
 pub type Source = scene.Source
 pub type Span = span.Span

@@ -95,3 +95,8 @@ pub fn Grid.height_at(self, column: Int, row: Int) -> F32? {
 
   water(@cells[row * @layout.columns + column])
 }
+
+// Returns part of a row as it's stored, with `dry_mark` for each dry cell.
+internal fn Grid.cells_in(self, row: Int, columns: Span) -> [F32] {
+  @cells.chunk(row, @layout.columns)[columns.start..columns.end]
+}

@@ -3,9 +3,12 @@
 part sources
 
 import ./grid { Grid }
+import ./peak
+import ./picture { Picture, uncovered_mark }
 import ./span { Span }
 import ./stepping { Walk }
 import ./stretches { Footprint, Stretch }
+import ./strips { rows_per_strip }
 import ./tiles { Tile, divide_ground }
 import ./viewport { Frame, Viewport, ViewportError }
 
@@ -26,4 +29,22 @@ fn footprint(position: Size, grid: Grid) -> Footprint {
 // Says which grid owns each stretch of the ground between y and y + 1, in order of x.
 pub fn Scene.stretches(self, y: Int) -> List<Stretch> {
   @tiles.filter(tile => tile.y.has(y)).map(tile => tile.stretch()).sorted_by(each => each.x.start)
+}
+
+pub type Mode = peak
+
+// Paints a picture, on all cores. The result doesn't depend on how many there are.
+pub fn Scene.paint(self, view: Viewport, mode: Mode) -> Picture fails ViewportError {
+  all_strips = strips.cut(Frame.new(view), @tiles)
+  strip_size = min(rows_per_strip, view.rows) * view.columns
+
+  var heights = List.filled(view.columns * view.rows, uncovered_mark)
+  heights.parallel_chunks(strip_size, (start, edit pixels) => {
+    strip = all_strips[start / strip_size]
+    match mode {
+      :peak => peak.paint(strip, @grids, edit pixels)
+    }
+  })
+
+  Picture.new(view.columns, view.rows, heights)
 }

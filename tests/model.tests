@@ -1,7 +1,7 @@
 // The spec, written slowly and plainly. It looks at one point of ground at a time, and calls none
 // of the package's code.
 
-import wavegrids { Layout, Viewport }
+import wavegrids { Layout, Pixel, Viewport }
 
 // What a caller knows of a grid.
 pub data RawGrid { layout: Layout, heights: List<F32>, dry: List<Bool> }
@@ -56,4 +56,9 @@ fn units_under(size: Int, pixels: Int, pixel: Int) -> List<(Int, Int)> {
   }
 
   units
+}
+
+pub fn peak(parts: [Part]) -> Pixel {
+  if parts.is_empty() { return :uncovered }
+  :water(parts.filter_map(each => each.height).max_by(height => height) else return :dry)
 }

@@ -1,7 +1,7 @@
 // Scenes for the tests.
 
 import random
-import wavegrids { Grid, Layout, Scene, Viewport }
+import wavegrids { Grid, Layout, Picture, Pixel, Scene, Viewport }
 import ./model { RawGrid }
 
 pub fn scene_of(grids: [RawGrid]) -> Scene {
@@ -64,4 +64,22 @@ pub fn harbor() -> Scene {
     Grid.new(sea, [1.0, 2.0, 3.0, 4.0], [false; 4]),
     Grid.new(quay, [8.0, 50.0], [false, true]),
   ])
+}
+
+// A row of square cells that starts at (x, 0). A cell with no height is dry.
+pub fn row_of(x: Int, cell_size: Int, cells: [F32?]) -> Grid {
+  layout = Layout {
+    x,
+    y: 0,
+    cell_width: cell_size,
+    cell_height: cell_size,
+    columns: cells.size,
+    rows: 1,
+  }
+
+  Grid.new(layout, cells.map(cell => cell else 0.0), cells.map(cell => cell is none))
+}
+
+pub fn pixels_of(picture: Picture) -> List<Pixel> {
+  List.filled_by(picture.heights.size, i => picture.at(i % picture.columns, i / picture.columns))
 }

@@ -1,0 +1,29 @@
+// A painted picture of water heights.
+
+import ./grid { dry_mark }
+
+// A pixel is `dry` if it has cells under it but none is wet, and `uncovered` if it has no cells.
+pub type Pixel = water(F32) | dry | uncovered
+
+pub const uncovered_mark = F32.nan()
+
+// `heights` is for drawing in bulk. It goes row by row, and has a finite number for water, minus
+// infinity for a dry pixel, and NaN for an uncovered one.
+pub type Picture {
+  pub readonly columns: Int,
+  pub readonly rows: Int,
+  pub readonly heights: List<F32>,
+}
+
+internal fn Picture.new(columns: Int, rows: Int, take heights: List<F32>) -> Picture {
+  require heights.size == columns * rows
+
+  Picture { columns, rows, heights }
+}
+
+pub fn Picture.at(self, column: Int, row: Int) -> Pixel {
+  require 0 <= column < @columns, 0 <= row < @rows
+
+  height = @heights[row * @columns + column]
+  if height.is_nan() { :uncovered } else if height == dry_mark { :dry } else { :water(height) }
+}
