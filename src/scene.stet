@@ -2,6 +2,7 @@
 
 part sources
 
+import ./average
 import ./grid { Grid }
 import ./peak
 import ./picture { Picture, uncovered_mark }
@@ -31,7 +32,7 @@ pub fn Scene.stretches(self, y: Int) -> List<Stretch> {
   @tiles.filter(tile => tile.y.has(y)).map(tile => tile.stretch()).sorted_by(each => each.x.start)
 }
 
-pub type Mode = peak
+pub type Mode = average | peak
 
 // Paints a picture, on all cores. The result doesn't depend on how many there are.
 pub fn Scene.paint(self, view: Viewport, mode: Mode) -> Picture fails ViewportError {
@@ -42,6 +43,7 @@ pub fn Scene.paint(self, view: Viewport, mode: Mode) -> Picture fails ViewportEr
   heights.parallel_chunks(strip_size, (start, edit pixels) => {
     strip = all_strips[start / strip_size]
     match mode {
+      :average => average.paint(strip, @grids, edit pixels)
       :peak => peak.paint(strip, @grids, edit pixels)
     }
   })

@@ -62,3 +62,15 @@ pub fn peak(parts: [Part]) -> Pixel {
   if parts.is_empty() { return :uncovered }
   :water(parts.filter_map(each => each.height).max_by(height => height) else return :dry)
 }
+
+// Returns none if no part is wet.
+pub fn mean(parts: [Part]) -> F64? {
+  var volume = 0.0, area = 0.0
+  for each in parts {
+    height = each.height else continue
+    volume += F64(height) * each.share
+    area += each.share
+  }
+
+  if area > 0.0 { volume / area } else { none }
+}

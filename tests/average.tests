@@ -1,0 +1,60 @@
+import random
+import wavegrids { Pixel, Scene, Viewport }
+import ./model
+import ./samples { any_grids, any_view, harbor, pixels_of, row_of, scene_of }
+
+fn averages(scene: Scene, width: Int, columns: Int) -> List<Pixel> {
+  pixels_of(scene.paint(Viewport { x: 0, y: 0, width, height: 1, columns, rows: 1 }, :average))
+}
+
+test "dry cells and bare ground don't pull an average toward zero" {
+  scene = Scene.new([row_of(0, 1, [4.0, none, none, 2.0])])
+  expect averages(scene, 8, 1) == [:water(3.0)]
+  expect averages(scene, 5, 5) == [:water(4.0), :dry, :dry, :water(2.0), :uncovered]
+}
+
+test "water at height zero does count" {
+  expect averages(Scene.new([row_of(0, 1, [4.0, 0.0])]), 2, 1) == [:water(2.0)]
+}
+
+test "a coarse cell counts only for the ground that it owns" {
+  // It has 12 units at height 1, beside 2 at height 8 and 2 that are dry.
+  view = Viewport { x: 0, y: 0, width: 4, height: 4, columns: 1, rows: 1 }
+  expect harbor().paint(view, :average).at(0, 0) == :water(2.0)
+}
+
+test "a pixel that straddles two cells weighs them by area" {
+  scene = Scene.new([row_of(0, 1, [0.0, 3.0, 9.0])])
+  expect averages(scene, 3, 2) == [:water(1.0), :water(7.0)]
+}
+
+test "level water stays exactly level" {
+  level: F32 = each(0.1, -7.3, 1e-44, F32.max_value(), F32.min_value())
+  scene = Scene.new([row_of(0, 7, [level, level, level]), row_of(5, 1, [level, none, level])])
+  expect averages(scene, 21, each(1, 4, 13)).all(pixel => pixel == :water(level))
+}
+
+test "each pixel is the mean of the water under it, and lies within its heights" (seed: u64) {
+  var rng = random.new(seed)
+  grids = any_grids(edit rng)
+  view = any_view(edit rng)
+  picture = scene_of(grids).paint(view, :average)
+
+  for row in 0..view.rows {
+    for column in 0..view.columns {
+      parts = model.parts_of(grids, view, column, row)
+      pixel = picture.at(column, row)
+      mean = model.mean(parts) else {
+        expect pixel == if parts.is_empty() { Pixel.uncovered } else { Pixel.dry }
+        continue
+      }
+
+      // That's one rounding to 32 bits, and the error of 64-bit sums of heights up to 20.
+      :water(height) = pixel else panic("the pixel should be water")
+      expect (F64(height) - mean).abs() <= mean.abs() * 6e-8 + 1e-12
+
+      wet = parts.filter_map(each => each.height)
+      expect wet.any(low => low <= height) and wet.any(high => height <= high)
+    }
+  }
+}
