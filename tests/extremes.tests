@@ -1,0 +1,60 @@
+// Sizes and positions that the model, which visits every unit of ground, can't reach.
+
+import random
+import wavegrids { Layout, Mode, Scene, Viewport }
+import ./model { RawGrid }
+import ./samples { any_grids, any_view, pixels_of, row_of, scene_of }
+
+test "a cell of 1 unit shows inside one of 2^60, with no fine grid to pay for" {
+  scene = Scene.new([row_of(0, 1 << 60, [1.0, 2.0]), row_of(1 << 59, 1, [5.0])])
+  ocean = Viewport { x: 0, y: 0, width: 1 << 61, height: 1 << 60, columns: 2, rows: 1 }
+  expect pixels_of(scene.paint(ocean, :peak)) == [:water(5.0), :water(2.0)]
+  expect pixels_of(scene.paint(ocean, :average)) == [:water(1.0), :water(2.0)]
+  expect scene.sources(ocean, 0, 0).map(source => source.grid) == [0, 1]
+
+  // Here a whole coarse cell, measured in ticks, wouldn't fit in 64 bits.
+  shore = Viewport { x: (1 << 60) - 1, y: 0, width: 2, height: 1, columns: 101, rows: 1 }
+  expect pixels_of(scene.paint(shore, :average))[49..52] == [:water(1.0), :water(1.5), :water(2.0)]
+}
+
+test "a viewport can be as far from the grids as numbers allow" {
+  (low, high) = (Int.min_value(), Int.max_value() - 2)
+  scene = Scene.new([row_of(low, 1, [1.0, 2.0]), row_of(high, 1, [3.0, 4.0])])
+  mode = each(Mode.all)
+  view = Viewport { x: low, y: 0, width: 2, height: 1, columns: 2, rows: 1 }
+  expect pixels_of(scene.paint(view, mode)) == [:water(1.0), :water(2.0)]
+  expect pixels_of(scene.paint(Viewport { ..view, x: high }, mode)) == [:water(3.0), :water(4.0)]
+  expect scene.paint(Viewport { ..view, y: low }, mode).at(0, 0) == :uncovered
+}
+
+// Scaling by a power of two changes no rounding, so even the averages have to match exactly.
+test "the picture doesn't depend on the unit or the origin" (seed: u64) {
+  var rng = random.new(seed)
+  grids = any_grids(edit rng)
+  view = any_view(edit rng)
+  scale = 1 << rng.below(53)
+  shift = (rng.below(3) - 1) * (Int.max_value() - 32 * scale)
+
+  moved = scene_of(grids.map(raw => RawGrid {
+    ..raw,
+    layout: Layout {
+      ..raw.layout,
+      x: raw.layout.x * scale + shift,
+      y: raw.layout.y * scale - shift,
+      cell_width: raw.layout.cell_width * scale,
+      cell_height: raw.layout.cell_height * scale,
+    },
+  }))
+
+  moved_view = Viewport {
+    ..view,
+    x: view.x * scale + shift,
+    y: view.y * scale - shift,
+    width: view.width * scale,
+    height: view.height * scale,
+  }
+
+  for mode in Mode.all {
+    expect pixels_of(moved.paint(moved_view, mode)) == pixels_of(scene_of(grids).paint(view, mode))
+  }
+}
