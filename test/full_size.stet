@@ -1,0 +1,106 @@
+// Times the package on scenes of a real size, and checks a sample of each picture's pixels against
+// the cells that are listed for them.
+
+import random
+import wavegrids { Grid, Layout, Mode, Picture, Scene, Source, Viewport }
+
+fn square_grid(edit rng: random.Rng, x: Int, y: Int, cell_size: Int, cells: Int) -> Grid {
+  var heights = List<F32>(), dry = List<Bool>()
+  for _ in 0..cells * cells {
+    heights.push(F32(rng.float() * 20.0 - 10.0))
+    dry.push(rng.below(4) == 0)
+  }
+
+  layout = Layout {
+    x,
+    y,
+    cell_width: cell_size,
+    cell_height: cell_size,
+    columns: cells,
+    rows: cells,
+  }
+
+  Grid.new(layout, heights, dry)
+}
+
+// Five grids of 4,096 by 4,096 cells, each five times as fine as the last.
+fn nested_grids(edit rng: random.Rng) -> List<Grid> {
+  var grids = List<Grid>()
+  for cell_size in [625, 125, 25, 5, 1] {
+    grids.push(square_grid(edit rng, -2048 * cell_size, -2048 * cell_size, cell_size, 4096))
+  }
+
+  grids
+}
+
+// An ocean with 10,000 small grids scattered over it, whose edges don't line up.
+fn scattered_grids(edit rng: random.Rng) -> List<Grid> {
+  var grids: List<Grid> = [square_grid(edit rng, -16_000, -16_000, 16, 2000)]
+  for _ in 0..10_000 {
+    (x, y) = (rng.below(32_000) - 16_000, rng.below(32_000) - 16_000)
+    grids.push(square_grid(edit rng, x, y, 1 << rng.below(3), 60))
+  }
+
+  grids
+}
+
+fn centered(size: Int, columns: Int, rows: Int) -> Viewport {
+  Viewport { x: -size / 2, y: -size / 2, width: size, height: size, columns, rows }
+}
+
+fn agrees(picture: Picture, column: Int, row: Int, sources: [Source], mode: Mode) -> Bool {
+  var peak = F32.min_value(), volume = 0.0, area = 0.0
+  for source in sources {
+    height = source.height else continue
+    peak = max(peak, height)
+    volume += F64(height) * source.share
+    area += source.share
+  }
+
+  match picture.at(column, row) {
+    :uncovered => sources.is_empty()
+    :dry => not sources.is_empty() and area == 0.0
+    :water(height) if mode is :peak => height == peak
+    :water(height) => (F64(height) - volume / area).abs() < 1e-6
+  }
+}
+
+fn time_view(edit rng: random.Rng, name: Str, scene: Scene, view: Viewport) {
+  for mode in Mode.all {
+    var best = 1h
+    for _ in 0..5 {
+      start = Clock.monotonic()
+      picture = scene.paint(view, mode)
+      best = min(best, Clock.monotonic() - start)
+
+      for _ in 0..40 {
+        (column, row) = (rng.below(view.columns), rng.below(view.rows))
+        if not agrees(picture, column, row, scene.sources(view, column, row), mode) {
+          panic("pixel ({column}, {row}) disagrees with its sources")
+        }
+      }
+    }
+
+    Console.print("  {name}, {view.columns} x {view.rows}, {mode.name}: {best.ms()} ms")
+  }
+}
+
+fn timed_scene(name: Str, take grids: List<Grid>) -> Scene {
+  start = Clock.monotonic()
+  scene = Scene.new(grids)
+  Console.print("{name}: divided in {(Clock.monotonic() - start).ms()} ms")
+  scene
+}
+
+fn main() {
+  var rng = random.new(1)
+
+  nested = timed_scene("5 nested grids, 84 million cells", nested_grids(edit rng))
+  time_view(edit rng, "whole ocean", nested, centered(2_560_000, 640, 480))
+  time_view(edit rng, "whole ocean", nested, centered(2_560_000, 3840, 2160))
+  time_view(edit rng, "enlarged harbor", nested, centered(200, 3840, 2160))
+
+  scattered = timed_scene("10,001 scattered grids, 40 million cells", scattered_grids(edit rng))
+  time_view(edit rng, "whole ocean", scattered, centered(32_000, 640, 480))
+  time_view(edit rng, "whole ocean", scattered, centered(32_000, 3840, 2160))
+}
