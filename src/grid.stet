@@ -59,30 +59,28 @@ pub fn Grid.new(layout: Layout, take heights: List<F32>, dry: [Bool]) -> Grid fa
     fail :wrong_count(heights: heights.size, dry_flags: dry.size)
   }
 
-  if first_bad_height(heights, dry) is some(i) {
-    fail :not_finite(column: i % layout.columns, row: i / layout.columns)
+  if not mark_dry(edit heights, dry) {
+    for i, height in heights {
+      if not dry[i] and not height.is_finite() {
+        fail :not_finite(column: i % layout.columns, row: i / layout.columns)
+      }
+    }
   }
 
-  mark_dry(edit heights, dry)
   Grid { layout, x, y, cells: heights }
 }
 
-simd fn first_bad_height(heights: [F32], dry: [Bool]) -> Int? {
+// Returns whether every wet height is finite. It doesn't stop at a bad one, so that it vectorizes.
+simd fn mark_dry(edit heights: [F32], dry: [Bool]) -> Bool {
   require heights.size == dry.size
 
-  for i, height in heights {
-    if not (dry[i] | height.is_finite()) { return i }
-  }
-
-  none
-}
-
-simd fn mark_dry(edit heights: [F32], dry: [Bool]) {
-  require heights.size == dry.size
-
+  var any_bad: u32 = 0
   for i in 0..heights.size {
+    any_bad |= if dry[i] | (heights[i].abs() < F32.infinity()) { 0 } else { 1 }
     heights[i] = if dry[i] { dry_mark } else { heights[i] }
   }
+
+  any_bad == 0
 }
 
 fn water(cell: F32) -> F32? {
