@@ -38,6 +38,10 @@ fn CellAxis.new(start: Int, cell_size: Int, count: Int) -> CellAxis {
   CellAxis { ground: Span { start, end }, cell_size }
 }
 
+spec fn is_sound(start: Int, cell_size: Int, count: Int) -> Bool {
+  cell_size > 0 and count > 0 and max(start, 0) + cell_size * count <= Int.max_value()
+}
+
 pub type Grid {
   pub readonly layout: Layout,
   internal x: CellAxis,
@@ -52,6 +56,13 @@ pub fn Grid.new(layout: Layout, take heights: List<F32>, dry: [Bool]) -> Grid fa
       identical(water(result.cells[i]), if is_dry { none } else { some((old heights)[i]) })
     }
   }
+
+  claim succeeds
+    == (is_sound(layout.x, layout.cell_width, layout.columns)
+      and is_sound(layout.y, layout.cell_height, layout.rows)
+      and (old heights).size == layout.columns * layout.rows
+      and dry.size == (old heights).size
+      and every i, is_dry in dry { is_dry or (old heights)[i].is_finite() })
 
   x = CellAxis.new(layout.x, layout.cell_width, layout.columns)
   y = CellAxis.new(layout.y, layout.cell_height, layout.rows)

@@ -18,19 +18,67 @@ pub fn outranks(a: Footprint, b: Footprint) -> Bool {
 pub fn divide_row(crossing: [Footprint]) -> List<Stretch> {
   require every i in 1..crossing.size { crossing[i - 1].x.start <= crossing[i].x.start }
 
+  // No point goes to a grid that doesn't cover it, or to a coarse one where a finer one does.
+  claim are_finest(result, crossing)
+
+  // No covered point is left out, or handed out twice.
+  claim every footprint in crossing {
+    every x: Int {
+      if footprint.x.has(x) { hold(result, x) }
+    }
+  }
+
+  claim are_in_order(result, Int.max_value())
+
   var stretches = List<Stretch>(), at = Int.min_value()
 
   // A grid that has ended stays here until it would win, and is dropped then.
   var started = Heap<Footprint>()
 
-  for next in 0..=crossing.size {
+  for next in 0..crossing.size + 1 {
+    invariant is_heap(started.items(), outranks)
+    invariant at
+      == if next == 0 {
+        Int.min_value()
+      } else if next <= crossing.size {
+        crossing[next - 1].x.start
+      } else {
+        Int.max_value()
+      }
+
+    invariant every each in started.items() { each.x.start <= at and crossing.has(each) }
+    invariant every i in 0..min(next, crossing.size) {
+      crossing[i].x.end <= at or started.items().has(crossing[i])
+    }
+
+    invariant are_finest(stretches, crossing) and are_in_order(stretches, at)
+    invariant every footprint in crossing {
+      every x: Int {
+        if footprint.x.has(x) and x < at { hold(stretches, x) }
+      }
+    }
+
     // No grid starts before this point, so ownership can only change where the owner ends.
     until = crossing.get(next)?.x.start else Int.max_value()
+    prove every i in next..crossing.size { until <= crossing[i].x.start }
     while at < until and started.peek() is some(owner) {
+      decreases until - at + started.size
+      invariant is_heap(started.items(), outranks) and at <= until
+      invariant every each in started.items() { each.x.start <= at and crossing.has(each) }
+      invariant every i in 0..next { crossing[i].x.end <= at or started.items().has(crossing[i]) }
+      invariant are_finest(stretches, crossing) and are_in_order(stretches, at)
+      invariant every footprint in crossing {
+        every x: Int {
+          if footprint.x.has(x) and x < at { hold(stretches, x) }
+        }
+      }
+
       if owner.x.end <= at {
         started.pop(outranks)
       } else {
         end = min(owner.x.end, until)
+        prove every each in started.items() { not outranks(each, owner) }
+        prove every x in at..end { is_finest(owner.grid, x, crossing) }
         add_stretch(edit stretches, Stretch { grid: owner.grid, x: Span { start: at, end } })
         at = end
       }
@@ -43,11 +91,38 @@ pub fn divide_row(crossing: [Footprint]) -> List<Stretch> {
   stretches
 }
 
-// A grid is a rectangle, so two of its stretches with nothing between them must touch.
 fn add_stretch(edit stretches: List<Stretch>, stretch: Stretch) {
-  if edit stretches.last() is some(last) and last.grid == stretch.grid {
+  if edit stretches.last() is some(last)
+      and last.grid == stretch.grid
+      and last.x.end == stretch.x.start {
     last.x.end = stretch.x.end
   } else {
     stretches.push(stretch)
   }
+}
+
+spec fn are_finest(stretches: [Stretch], crossing: [Footprint]) -> Bool {
+  every stretch in stretches {
+    every x in stretch.x.start..stretch.x.end { is_finest(stretch.grid, x, crossing) }
+  }
+}
+
+spec fn is_finest(grid: Int, x: Int, crossing: [Footprint]) -> Bool {
+  any owner in crossing {
+    owner.grid == grid and owner.x.start <= x < owner.x.end and every other in crossing {
+      if other.x.start <= x < other.x.end {
+        owner.cell_area < other.cell_area
+          or (owner.cell_area == other.cell_area and grid >= other.grid)
+      }
+    }
+  }
+}
+
+spec fn hold(stretches: [Stretch], x: Int) -> Bool {
+  any stretch in stretches { stretch.x.start <= x < stretch.x.end }
+}
+
+spec fn are_in_order(stretches: [Stretch], limit: Int) -> Bool {
+  (every stretch in stretches { stretch.x.start < stretch.x.end <= limit })
+    and every i in 1..stretches.size { stretches[i - 1].x.end <= stretches[i].x.start }
 }

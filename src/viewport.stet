@@ -41,13 +41,22 @@ pub fn PixelAxis.ticks_to(self, point: Int) -> Int {
 
 // Returns the pixels that show some of a span. One that only touches its end shows none of it.
 pub fn PixelAxis.pixels_over(self, span: Span) -> Span {
+  spec size = @ground.end - @ground.start
+  spec from = (max(span.start, @ground.start) - @ground.start) * @count
+  spec to = (min(span.end, @ground.end) - @ground.start) * @count
+  claim every pixel: Int {
+    result.has(pixel) == (max(pixel * size, from) < min((pixel + 1) * size, to))
+  }
+
   visible = @ground.overlap(span)
   if visible.is_empty() { return Span { start: 0, end: 0 } }
 
-  Span {
-    start: @ticks_to(visible.start) / @pixel_ticks(),
-    end: @ticks_to(visible.end).ceil_div(@pixel_ticks()),
-  }
+  start = @ticks_to(visible.start) / @pixel_ticks()
+  end = @ticks_to(visible.end).ceil_div(@pixel_ticks())
+  prove from < to
+  prove every pixel: Int { (start <= pixel) == (from < (pixel + 1) * size) }
+  prove every pixel: Int { (pixel < end) == (pixel * size < to) }
+  Span { start, end }
 }
 
 // A viewport that has been checked.
