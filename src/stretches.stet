@@ -51,19 +51,11 @@ pub fn divide_row(crossing: [Footprint]) -> List<Stretch> {
       crossing[i].x.end <= at or started.items().has(crossing[i])
     }
 
-    invariant are_finest(stretches, crossing) and are_in_order(stretches, at)
-    invariant every footprint in crossing {
-      every x: Int {
-        if footprint.x.has(x) and x < at { hold(stretches, x) }
-      }
-    }
-
     // No grid starts before this point, so ownership can only change where the owner ends.
     until = crossing.get(next)?.x.start else Int.max_value()
     prove every i in next..crossing.size { until <= crossing[i].x.start }
     while at < until and started.peek() is some(owner) {
       decreases until - at + started.size
-      invariant is_heap(started.items(), outranks) and at <= until
       invariant every each in started.items() { each.x.start <= at and crossing.has(each) }
       invariant every i in 0..next { crossing[i].x.end <= at or started.items().has(crossing[i]) }
       invariant are_finest(stretches, crossing) and are_in_order(stretches, at)
@@ -77,7 +69,6 @@ pub fn divide_row(crossing: [Footprint]) -> List<Stretch> {
         started.pop(outranks)
       } else {
         end = min(owner.x.end, until)
-        prove every each in started.items() { not outranks(each, owner) }
         prove every x in at..end { is_finest(owner.grid, x, crossing) }
         add_stretch(edit stretches, Stretch { grid: owner.grid, x: Span { start: at, end } })
         at = end

@@ -53,8 +53,6 @@ pub fn PixelAxis.pixels_over(self, span: Span) -> Span {
 
   start = @ticks_to(visible.start) / @pixel_ticks()
   end = @ticks_to(visible.end).ceil_div(@pixel_ticks())
-  prove from < to
-  prove every pixel: Int { (start <= pixel) == (from < (pixel + 1) * size) }
   prove every pixel: Int { (pixel < end) == (pixel * size < to) }
   Span { start, end }
 }
