@@ -27,13 +27,23 @@ test "a viewport can be as far from the grids as numbers allow" {
   expect scene.paint(Viewport { ..view, y: low }, mode).at(0, 0) == :uncovered
 }
 
+test "a viewport whose far edge is past the largest number is refused" {
+  unit = 1 << 43
+  y = Int.max_value() - 31 * unit
+  view = Viewport { x: 0, y, width: unit, height: 32 * unit, columns: 1, rows: 24 }
+  expect Scene.new([]).paint(view, :peak) fails :too_large
+  expect Scene.new([]).paint(Viewport { ..view, y: y - unit }, :peak).at(0, 23) == :uncovered
+}
+
 // Scaling by a power of two changes no rounding, so even the averages have to match exactly.
 test "the picture doesn't depend on the unit or the origin" (seed: u64) {
   var rng = random.new(seed)
   grids = any_grids(edit rng)
   view = any_view(edit rng)
   scale = 1 << rng.below(53)
-  shift = (rng.below(3) - 1) * (Int.max_value() - 32 * scale)
+
+  // No edge of a sample is more than 33 units from the origin.
+  shift = (rng.below(3) - 1) * (Int.max_value() - 33 * scale)
 
   moved = scene_of(grids.map(raw => RawGrid {
     ..raw,
