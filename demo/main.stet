@@ -1,6 +1,5 @@
 // Paints a made-up tsunami as it nears a harbor, and saves three pictures in the current folder.
 
-import arrays
 import io
 import wavegrids { Grid, Layout, Mode, Picture, Pixel, Scene, Viewport }
 
@@ -47,10 +46,12 @@ fn color(pixel: Pixel) -> [u8; 3] {
       calm = [214.0, 232.0, 242.0]
       extreme = if height < 0.0 { [16.0, 62.0, 140.0] } else { [200.0, 44.0, 30.0] }
       strength = min(F64(height.abs()) / 2.0, 1.0)
-      arrays.map(
-        [0, 1, 2],
-        k => u8((calm[k] + (extreme[k] - calm[k]) * strength).to_int_clamped(0, 255)),
-      )
+      var mixed = [u8(0); 3]
+      for k in 0..3 {
+        mixed[k] = u8((calm[k] + (extreme[k] - calm[k]) * strength).to_int_clamped(0, 255))
+      }
+
+      mixed
     }
   }
 }
