@@ -13,3 +13,8 @@
 4. In average mode, a pixel is the mean height of the water under it, with no ground left out or counted twice.
 5. The cells that are listed for a pixel are just the ones that produced it.
 6. A tiny harbor grid inside an ocean doesn't cost me the memory or time of an ocean at the harbor's fineness.
+
+## Other rules
+- A grid with no cells is refused, and a scene with no grids paints every pixel as uncovered.
+- Ground that no grid covers is left out of an average, as dry ground is.
+- The ground is flat and doesn't wrap. A grid that crosses the date line has to be given at the x where it should appear.
