@@ -1,5 +1,6 @@
 import random
 import wavegrids { Pixel, Scene, Viewport }
+import ./checks { expect_mean }
 import ./model
 import ./samples { any_grids, any_view, harbor, pixels_of, row_of, scene_of }
 
@@ -42,19 +43,7 @@ test "each pixel is the mean of the water under it, and lies within its heights"
 
   for row in 0..view.rows {
     for column in 0..view.columns {
-      parts = model.parts_of(grids, view, column, row)
-      pixel = picture.at(column, row)
-      mean = model.mean(parts) else {
-        expect pixel == if parts.is_empty() { Pixel.uncovered } else { Pixel.dry }
-        continue
-      }
-
-      // That's one rounding to 32 bits, and the error of 64-bit sums of heights up to 20.
-      :water(height) = pixel else panic("the pixel should be water")
-      expect (F64(height) - mean).abs() <= mean.abs() * 6e-8 + 1e-12
-
-      wet = parts.filter_map(each => each.height)
-      expect wet.any(low => low <= height) and wet.any(high => height <= high)
+      expect_mean(picture.at(column, row), model.parts_of(grids, view, column, row))
     }
   }
 }

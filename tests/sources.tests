@@ -1,6 +1,7 @@
 import random
 import wavegrids { Source, Viewport }
-import ./model { Cell }
+import ./checks { expect_sources }
+import ./model
 import ./samples { any_grids, any_view, harbor, scene_of }
 
 const view = Viewport { x: 0, y: 0, width: 12, height: 8, columns: 3, rows: 2 }
@@ -29,14 +30,7 @@ test "a pixel's sources are the finest cells under it" (seed: u64) {
 
   for row in 0..shown.rows {
     for column in 0..shown.columns {
-      sources = scene.sources(shown, column, row)
-      parts = model.parts_of(grids, shown, column, row)
-      expect sources.size == parts.size
-      for i, source in sources {
-        expect Cell { grid: source.grid, row: source.row, column: source.column } == parts[i].cell
-        expect source.height == parts[i].height
-        expect (source.share - parts[i].share).abs() < 1e-14
-      }
+      expect_sources(scene.sources(shown, column, row), model.parts_of(grids, shown, column, row))
     }
   }
 }

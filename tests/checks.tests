@@ -1,0 +1,43 @@
+// Compares the package's answers with the model's.
+
+import wavegrids { Pixel, Source, Viewport }
+import ./model { Cell, Part, RawGrid }
+import ./samples { scene_of }
+
+pub fn expect_mean(pixel: Pixel, parts: [Part]) {
+  mean = model.mean(parts) else {
+    expect pixel == if parts.is_empty() { Pixel.uncovered } else { Pixel.dry }
+    return
+  }
+
+  // That's one rounding to 32 bits, and the error of 64-bit sums of heights up to 20.
+  :water(height) = pixel else panic("the pixel should be water")
+  expect (F64(height) - mean).abs() <= mean.abs() * 6e-8 + 1e-12
+
+  wet = parts.filter_map(each => each.height)
+  expect wet.any(low => low <= height) and wet.any(high => height <= high)
+}
+
+pub fn expect_sources(sources: [Source], parts: [Part]) {
+  expect sources.size == parts.size
+  for i, source in sources {
+    expect Cell { grid: source.grid, row: source.row, column: source.column } == parts[i].cell
+    expect source.height == parts[i].height
+    expect (source.share - parts[i].share).abs() < 1e-14
+  }
+}
+
+// Checks each pixel's peak, average and sources. `parts_of` takes a column and a row.
+pub fn expect_pictures(grids: [RawGrid], view: Viewport, parts_of: fn(Int, Int) -> List<Part>) {
+  scene = scene_of(grids)
+  (peaks, averages) = (scene.paint(view, :peak), scene.paint(view, :average))
+
+  for row in 0..view.rows {
+    for column in 0..view.columns {
+      parts = parts_of(column, row)
+      expect peaks.at(column, row) == model.peak(parts)
+      expect_mean(averages.at(column, row), parts)
+      expect_sources(scene.sources(view, column, row), parts)
+    }
+  }
+}
