@@ -1,10 +1,12 @@
 // Times the package on scenes of a real size, and checks a sample of each picture's pixels against
-// the cells that are listed for them.
+// the cells that are listed for them. It checks such lists, and the pixels again, against the
+// model.
 
 import random
 import wavegrids { Grid, Layout, Mode, Picture, Scene, Source, Viewport }
+import /tests/model { Cell, RawGrid }
 
-fn square_grid(edit rng: random.Rng, x: Int, y: Int, cell_size: Int, cells: Int) -> Grid {
+fn square_grid(edit rng: random.Rng, x: Int, y: Int, cell_size: Int, cells: Int) -> RawGrid {
   var heights = List<F32>(), dry = List<Bool>()
   for _ in 0..cells * cells {
     heights.push(F32(rng.float() * 20.0 - 10.0))
@@ -20,12 +22,12 @@ fn square_grid(edit rng: random.Rng, x: Int, y: Int, cell_size: Int, cells: Int)
     rows: cells,
   }
 
-  Grid.new(layout, heights, dry)
+  RawGrid { layout, heights, dry }
 }
 
 // Five grids of 4,096 by 4,096 cells, each five times as fine as the last.
-fn nested_grids(edit rng: random.Rng) -> List<Grid> {
-  var grids = List<Grid>()
+fn nested_grids(edit rng: random.Rng) -> List<RawGrid> {
+  var grids = List<RawGrid>()
   for cell_size in [625, 125, 25, 5, 1] {
     grids.push(square_grid(edit rng, -2048 * cell_size, -2048 * cell_size, cell_size, 4096))
   }
@@ -34,8 +36,8 @@ fn nested_grids(edit rng: random.Rng) -> List<Grid> {
 }
 
 // An ocean with 10,000 small grids scattered over it, whose edges don't line up.
-fn scattered_grids(edit rng: random.Rng) -> List<Grid> {
-  var grids: List<Grid> = [square_grid(edit rng, -16_000, -16_000, 16, 2000)]
+fn scattered_grids(edit rng: random.Rng) -> List<RawGrid> {
+  var grids: List<RawGrid> = [square_grid(edit rng, -16_000, -16_000, 16, 2000)]
   for _ in 0..10_000 {
     (x, y) = (rng.below(32_000) - 16_000, rng.below(32_000) - 16_000)
     grids.push(square_grid(edit rng, x, y, 1 << rng.below(3), 60))
@@ -85,22 +87,60 @@ fn time_view(edit rng: random.Rng, name: Str, scene: Scene, view: Viewport) {
   }
 }
 
-fn timed_scene(name: Str, take grids: List<Grid>) -> Scene {
+// Checks pixels at random, and pixels ever nearer the middle, where the finest grids are.
+fn check_view(edit rng: random.Rng, grids: [RawGrid], scene: Scene, view: Viewport) {
+  var places = List<(Int, Int)>()
+  for _ in 0..100 { places.push((rng.below(view.columns), rng.below(view.rows))) }
+  for i in 1..12 {
+    places.push((view.columns / 2 - (view.columns >> i), view.rows / 2 - (view.rows >> i)))
+  }
+
+  places.dedup()
+  (peaks, averages) = (scene.paint(view, :peak), scene.paint(view, :average))
+
+  for (column, row) in places {
+    parts = model.parts_of_large(grids, view, column, row)
+    sources = scene.sources(view, column, row)
+    is_right = sources.size == parts.size
+      and (every i, source in sources { is_same(source, parts[i]) })
+      and agrees(peaks, column, row, sources, :peak)
+      and agrees(averages, column, row, sources, :average)
+
+    if not is_right { panic("pixel ({column}, {row}) disagrees with the model") }
+  }
+}
+
+fn is_same(source: Source, expected: model.Part) -> Bool {
+  Cell { grid: source.grid, row: source.row, column: source.column } == expected.cell
+    and source.height == expected.height
+    and (source.share - expected.share).abs() <= expected.share * 1e-14
+}
+
+fn try_scene(edit rng: random.Rng, name: Str, raw_grids: [RawGrid], views: [(Str, Viewport)]) {
+  grids = raw_grids.map(raw => Grid.new(raw.layout, raw.heights, raw.dry))
   start = Clock.monotonic()
   scene = Scene.new(grids)
   Console.print("{name}: divided in {(Clock.monotonic() - start).ms()} ms")
-  scene
+
+  for (view_name, view) in views {
+    time_view(edit rng, view_name, scene, view)
+    check_view(edit rng, raw_grids, scene, view)
+  }
 }
 
 fn main() {
   var rng = random.new(1)
 
-  nested = timed_scene("5 nested grids, 84 million cells", nested_grids(edit rng))
-  time_view(edit rng, "whole ocean", nested, centered(2_560_000, 640, 480))
-  time_view(edit rng, "whole ocean", nested, centered(2_560_000, 3840, 2160))
-  time_view(edit rng, "enlarged harbor", nested, centered(200, 3840, 2160))
+  nested = nested_grids(edit rng)
+  try_scene(edit rng, "5 nested grids, 84 million cells", nested, [
+    ("whole ocean", centered(2_560_000, 640, 480)),
+    ("whole ocean", centered(2_560_000, 3840, 2160)),
+    ("enlarged harbor", centered(200, 3840, 2160)),
+  ])
 
-  scattered = timed_scene("10,001 scattered grids, 40 million cells", scattered_grids(edit rng))
-  time_view(edit rng, "whole ocean", scattered, centered(32_000, 640, 480))
-  time_view(edit rng, "whole ocean", scattered, centered(32_000, 3840, 2160))
+  scattered = scattered_grids(edit rng)
+  try_scene(edit rng, "10,001 scattered grids, 40 million cells", scattered, [
+    ("whole ocean", centered(32_000, 640, 480)),
+    ("whole ocean", centered(32_000, 3840, 2160)),
+  ])
 }

@@ -1,9 +1,10 @@
-// Sizes and positions that the model, which visits every unit of ground, can't reach.
+// Sizes and positions that are too large for the model to visit every unit of ground.
 
 import random
 import wavegrids { Layout, Mode, Scene, Viewport }
+import ./checks { expect_pictures }
 import ./model { RawGrid }
-import ./samples { any_grids, any_view, pixels_of, row_of, scene_of }
+import ./samples { any_cells, any_grids, any_view, pixels_of, row_of, scene_of }
 
 test "a cell of 1 unit shows inside one of 2^60, with no fine grid to pay for" {
   scene = Scene.new([row_of(0, 1 << 60, [1.0, 2.0]), row_of(1 << 59, 1, [5.0])])
@@ -67,4 +68,45 @@ test "the picture doesn't depend on the unit or the origin" (seed: u64) {
   for mode in Mode.all {
     expect pixels_of(moved.paint(moved_view, mode)) == pixels_of(scene_of(grids).paint(view, mode))
   }
+}
+
+test "the model's two ways of finding a pixel's cells agree" (seed: u64) {
+  var rng = random.new(seed)
+  grids = any_grids(edit rng)
+  view = any_view(edit rng)
+  (column, row) = (rng.below(view.columns), rng.below(view.rows))
+  expect model.parts_of_large(grids, view, column, row) == model.parts_of(grids, view, column, row)
+}
+
+// A number from 1 to 2^bits. Most are near that, and some are far smaller.
+fn any_size(edit rng: random.Rng, bits: Int) -> Int {
+  1 + rng.below(1 << if rng.below(4) == 0 { rng.below(bits + 1) } else { bits })
+}
+
+test "huge cells and pixels needn't share a unit, or be near each other in size" (seed: u64) {
+  var rng = random.new(seed), grids = List<RawGrid>()
+  bits = 1 + rng.below(57)
+  for _ in 0..1 + rng.below(8) {
+    layout = Layout {
+      x: -any_size(edit rng, bits),
+      y: -any_size(edit rng, bits),
+      cell_width: any_size(edit rng, bits),
+      cell_height: any_size(edit rng, bits),
+      columns: 1 + rng.below(6),
+      rows: 1 + rng.below(6),
+    }
+
+    grids.push(any_cells(edit rng, layout))
+  }
+
+  view = Viewport {
+    x: -any_size(edit rng, bits),
+    y: -any_size(edit rng, bits),
+    width: any_size(edit rng, bits + 2),
+    height: any_size(edit rng, bits + 2),
+    columns: 1 + rng.below(15),
+    rows: 1 + rng.below(15),
+  }
+
+  expect_pictures(grids, view, (column, row) => model.parts_of_large(grids, view, column, row))
 }

@@ -1,0 +1,146 @@
+// The spec, written slowly and plainly. It looks at one point of ground at a time, and calls none
+// of the package's code. It isn't a .tests file, since test/full_size.stet uses it too.
+
+import wavegrids { Layout, Pixel, Viewport }
+
+// What a caller knows of a grid.
+pub data RawGrid { layout: Layout, heights: List<F32>, dry: List<Bool> }
+
+pub data Cell { grid: Int, row: Int, column: Int }
+
+// Returns the finest cell over the unit square whose corner is at (x, y).
+pub fn cell_at(grids: [RawGrid], x: Int, y: Int) -> Cell? {
+  cell_among(grids, List.filled_by(grids.size, grid => grid), x, y)
+}
+
+fn cell_among(grids: [RawGrid], positions: [Int], x: Int, y: Int) -> Cell? {
+  var finest: Cell? = none, finest_area = i128.max_value()
+  for grid in positions {
+    layout = grids[grid].layout
+    column = (x - layout.x).floor_div(layout.cell_width)
+    row = (y - layout.y).floor_div(layout.cell_height)
+    area = i128(layout.cell_width) * layout.cell_height
+    if 0 <= column < layout.columns and 0 <= row < layout.rows and area <= finest_area {
+      finest = Cell { grid, row, column }
+      finest_area = area
+    }
+  }
+
+  finest
+}
+
+pub data Part { cell: Cell, height: F32?, share: F64 }
+
+// Returns the cells under a pixel, from the giant fine grid that the package never builds.
+pub fn parts_of(grids: [RawGrid], view: Viewport, column: Int, row: Int) -> List<Part> {
+  across = units_under(view.width, view.columns, column)
+  down = units_under(view.height, view.rows, row)
+  parts_in(grids, List.filled_by(grids.size, grid => grid), view, across, down)
+}
+
+// The same, for a pixel with too many units to visit. It cuts the pixel along the edges of all the
+// cells under it, and looks at one unit of each piece.
+pub fn parts_of_large(grids: [RawGrid], view: Viewport, column: Int, row: Int) -> List<Part> {
+  var near = List<Int>(), x_edges = List<Int>(), y_edges = List<Int>()
+  for grid, raw in grids {
+    at = raw.layout
+    xs = edges_under(view.width, view.columns, column, at.x - view.x, at.cell_width, at.columns)
+    ys = edges_under(view.height, view.rows, row, at.y - view.y, at.cell_height, at.rows)
+    if xs.is_empty() or ys.is_empty() { continue }
+    near.push(grid)
+    x_edges.extend(xs)
+    y_edges.extend(ys)
+  }
+
+  across = pieces_under(view.width, view.columns, column, x_edges)
+  down = pieces_under(view.height, view.rows, row, y_edges)
+  parts_in(grids, near, view, across, down)
+}
+
+fn parts_in(
+  grids: [RawGrid],
+  positions: [Int],
+  view: Viewport,
+  across: [(Int, Int)],
+  down: [(Int, Int)],
+) -> List<Part> {
+  var areas = Map<Cell, i128>()
+  for (y, tall) in down {
+    for (x, wide) in across {
+      cell = cell_among(grids, positions, view.x + x, view.y + y) else continue
+      areas.get_or_insert(cell, 0) += i128(wide) * tall
+    }
+  }
+
+  parts = areas.map((cell, area) => {
+    raw = grids[cell.grid]
+    i = cell.row * raw.layout.columns + cell.column
+    height: F32? = if raw.dry[i] { none } else { raw.heights[i] }
+    Part { cell, height, share: F64(area) / F64(i128(view.width) * view.height) }
+  })
+
+  parts.sorted_by(each => (each.cell.grid, each.cell.row, each.cell.column))
+}
+
+// Returns each unit that a pixel overlaps, and by how much, in units of 1 / pixels.
+fn units_under(size: Int, pixels: Int, pixel: Int) -> List<(Int, Int)> {
+  var units = List<(Int, Int)>()
+  for unit in 0..size {
+    overlap = overlap_of(size, pixels, pixel, unit, unit + 1)
+    if overlap > 0 { units.push((unit, overlap)) }
+  }
+
+  units
+}
+
+// Returns both edges of each of a line of cells that a pixel overlaps.
+fn edges_under(
+  size: Int,
+  pixels: Int,
+  pixel: Int,
+  start: Int,
+  cell_size: Int,
+  cells: Int,
+) -> List<Int> {
+  var edges = List<Int>()
+  for cell in 0..cells {
+    (from, to) = (start + cell * cell_size, start + (cell + 1) * cell_size)
+    if overlap_of(size, pixels, pixel, from, to) > 0 { edges.extend([from, to]) }
+  }
+
+  edges
+}
+
+// Returns where each piece between two edges starts, and how much of it a pixel overlaps.
+fn pieces_under(size: Int, pixels: Int, pixel: Int, take edges: List<Int>) -> List<(Int, Int)> {
+  edges.sort()
+  var pieces = List<(Int, Int)>()
+  for i in 1..edges.size {
+    overlap = overlap_of(size, pixels, pixel, edges[i - 1], edges[i])
+    if overlap > 0 { pieces.push((edges[i - 1], overlap)) }
+  }
+
+  pieces
+}
+
+fn overlap_of(size: Int, pixels: Int, pixel: Int, from: Int, to: Int) -> Int {
+  min(to.clamp(0, size) * pixels, (pixel + 1) * size)
+    - max(from.clamp(0, size) * pixels, pixel * size)
+}
+
+pub fn peak(parts: [Part]) -> Pixel {
+  if parts.is_empty() { return :uncovered }
+  :water(parts.filter_map(each => each.height).max_by(height => height) else return :dry)
+}
+
+// Returns none if no part is wet.
+pub fn mean(parts: [Part]) -> F64? {
+  var volume = 0.0, area = 0.0
+  for each in parts {
+    height = each.height else continue
+    volume += F64(height) * each.share
+    area += each.share
+  }
+
+  if area > 0.0 { volume / area } else { none }
+}
