@@ -38,16 +38,25 @@ fn CellAxis.new(start: Int, cell_size: Int, count: Int) -> CellAxis {
   CellAxis { ground: Span { start, end }, cell_size }
 }
 
+spec fn CellAxis.is_line_of(self, start: Int, cell_size: Int, count: Int) -> Bool {
+  count > 0
+    and @cell_size == cell_size
+    and @ground.start == start
+    and @ground.end == start + cell_size * count
+}
+
 spec fn is_sound(start: Int, cell_size: Int, count: Int) -> Bool {
   cell_size > 0 and count > 0 and max(start, 0) + cell_size * count <= Int.max_value()
 }
 
 pub type Grid {
   pub readonly layout: Layout,
-  internal x: CellAxis,
-  internal y: CellAxis,
+  internal readonly x: CellAxis,
+  internal readonly y: CellAxis,
   cells: List<F32>,
 }
+  claim @x.is_line_of(@layout.x, @layout.cell_width, @layout.columns)
+  claim @y.is_line_of(@layout.y, @layout.cell_height, @layout.rows)
 
 // Both lists go row by row. A dry cell's height is discarded, so it can be anything, even NaN.
 pub fn Grid.new(layout: Layout, take heights: List<F32>, dry: [Bool]) -> Grid fails GridError {

@@ -109,11 +109,11 @@ spec fn is_finest(grid: Int, x: Int, crossing: [Footprint]) -> Bool {
   }
 }
 
-spec fn hold(stretches: [Stretch], x: Int) -> Bool {
+pub spec fn hold(stretches: [Stretch], x: Int) -> Bool {
   any stretch in stretches { stretch.x.start <= x < stretch.x.end }
 }
 
-spec fn are_in_order(stretches: [Stretch], limit: Int) -> Bool {
+pub spec fn are_in_order(stretches: [Stretch], limit: Int) -> Bool {
   (every stretch in stretches { stretch.x.start < stretch.x.end <= limit })
     and every i in 1..stretches.size { stretches[i - 1].x.end <= stretches[i].x.start }
 }
