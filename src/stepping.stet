@@ -1,6 +1,8 @@
 // Walks along a grid's cells and a picture's pixels together, in whole ticks, to find the cells
 // under each pixel. The same walk enlarges cells and combines them, across and down.
 
+part proofs/stepping
+
 import ./grid { CellAxis }
 import ./span { Span }
 import ./viewport { PixelAxis }
@@ -21,6 +23,7 @@ pub fn Walk.new() -> Walk { Walk {} }
 // Finds the reach of each of the `wanted` pixels that shows some of the `owned` part of the cells.
 pub fn Walk.step(edit self, cells: CellAxis, owned: Span, axis: PixelAxis, wanted: Span) {
   require cells.ground.start <= owned.start, owned.end <= cells.ground.end
+  claim @is_over(cells, owned, axis, wanted)
 
   pixels = axis.pixels_over(owned).overlap(wanted)
   pixel_ticks = axis.pixel_ticks()
@@ -40,18 +43,58 @@ pub fn Walk.step(edit self, cells: CellAxis, owned: Span, axis: PixelAxis, wante
   cell_end = cells.ground.start + (cell + 1) * cells.cell_size
   var left_of_cell = axis.ticks_to(min(cell_end, visible.end)) - at
 
+  prove axis.ground.start + at / axis.count < visible.end
+
   for pixel in pixels.start..pixels.end {
+    invariant @reaches.size == pixel - pixels.start
+    invariant every i, reach in @reaches {
+      is_reach(reach, cell_ticks, cells, owned, axis, pixels.start + i)
+    }
+
+    invariant at
+      == min(stop, max((visible.start - axis.ground.start) * axis.count, pixel * pixel_ticks))
+    invariant left_of_cell >= 0 and edge(cells, axis, cell) <= at
+    invariant min(at + left_of_cell, stop) == min(edge(cells, axis, cell + 1), stop)
+
     if left_of_cell == 0 { (cell, left_of_cell) = (cell + 1, cell_ticks) }
 
     needed = min((pixel + 1) * pixel_ticks, stop) - at
+    spec from = at
+    prove needed > 0
+    prove edge(cells, axis, cell) <= at < edge(cells, axis, cell + 1)
+    prove min(at + left_of_cell, stop) == min(edge(cells, axis, cell + 1), stop)
     at += needed
     if needed <= left_of_cell {
+      proof reach_from_edges(
+        Reach { first: cell, last: cell, head: needed, tail: 0 },
+        cell_ticks,
+        cells,
+        owned,
+        axis,
+        pixel,
+        from,
+        at,
+      )
       @reaches.push(Reach { first: cell, last: cell, head: needed, tail: 0 })
       left_of_cell -= needed
     } else {
       whole_cells = (needed - left_of_cell - 1) / cell_ticks
       tail = needed - left_of_cell - whole_cells * cell_ticks
       last = cell + whole_cells + 1
+      prove 0 < tail <= cell_ticks and whole_cells >= 0
+      prove whole_cells == 0 or cell_ticks == cells.cell_size * axis.count
+      prove edge(cells, axis, last) == at - tail
+      prove at <= edge(cells, axis, last + 1)
+      proof reach_from_edges(
+        Reach { first: cell, last, head: left_of_cell, tail },
+        cell_ticks,
+        cells,
+        owned,
+        axis,
+        pixel,
+        from,
+        at,
+      )
       @reaches.push(Reach { first: cell, last, head: left_of_cell, tail })
       (cell, left_of_cell) = (last, cell_ticks - tail)
     }
@@ -63,4 +106,62 @@ pub fn Reach.ticks_of(self, cell: Int, cell_ticks: Int) -> Int {
   require @first <= cell <= @last
 
   if cell == @first { @head } else if cell == @last { @tail } else { cell_ticks }
+}
+
+// The walk has a reach for just those wanted pixels that show some of the owned ground.
+pub spec fn Walk.is_over(
+  self,
+  cells: CellAxis,
+  owned: Span,
+  axis: PixelAxis,
+  wanted: Span,
+) -> Bool {
+  (every pixel: Int {
+    (@first_pixel <= pixel < @first_pixel + @reaches.size)
+      == (wanted.start <= pixel < wanted.end
+        and axis.ticks_between(pixel, owned.start, owned.end) > 0)
+  })
+    and every i, reach in @reaches {
+      is_reach(reach, @cell_ticks, cells, owned, axis, @first_pixel + i)
+    }
+}
+
+// A reach has just the cells whose owned parts lie under its pixel, and says how much each covers.
+pub spec fn is_reach(
+  reach: Reach,
+  cell_ticks: Int,
+  cells: CellAxis,
+  owned: Span,
+  axis: PixelAxis,
+  pixel: Int,
+) -> Bool {
+  opaque
+  reach.first <= reach.last
+    and (every cell: Int {
+      (reach.first <= cell <= reach.last) == (ticks_under(cells, owned, axis, pixel, cell) > 0)
+    })
+    and (reach.first < reach.last or reach.tail == 0)
+    and every cell in reach.first..reach.last + 1 {
+      ticks_under(cells, owned, axis, pixel, cell)
+        == if cell == reach.first {
+          reach.head
+        } else if cell == reach.last {
+          reach.tail
+        } else {
+          cell_ticks
+        }
+    }
+}
+
+// How many ticks of a pixel the owned part of one cell covers. It's 0 or less if none.
+pub spec fn ticks_under(
+  cells: CellAxis,
+  owned: Span,
+  axis: PixelAxis,
+  pixel: Int,
+  cell: Int,
+) -> Int {
+  opaque
+  start = cells.ground.start + cell * cells.cell_size
+  axis.ticks_between(pixel, max(start, owned.start), min(start + cells.cell_size, owned.end))
 }

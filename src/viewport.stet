@@ -39,6 +39,13 @@ pub fn PixelAxis.ticks_to(self, point: Int) -> Int {
   (point - @ground.start) * @count
 }
 
+// How many ticks of a pixel the ground from `start` to `end` covers. It's 0 or less if none.
+pub spec fn PixelAxis.ticks_between(self, pixel: Int, start: Int, end: Int) -> Int {
+  size = @ground.end - @ground.start
+  min((min(end, @ground.end) - @ground.start) * @count, (pixel + 1) * size)
+    - max((max(start, @ground.start) - @ground.start) * @count, pixel * size)
+}
+
 // Returns the pixels that show some of a span. One that only touches its end shows none of it.
 pub fn PixelAxis.pixels_over(self, span: Span) -> Span {
   spec size = @ground.end - @ground.start
@@ -47,6 +54,8 @@ pub fn PixelAxis.pixels_over(self, span: Span) -> Span {
   claim every pixel: Int {
     result.has(pixel) == (max(pixel * size, from) < min((pixel + 1) * size, to))
   }
+
+  claim 0 <= result.start <= result.end <= @count
 
   visible = @ground.overlap(span)
   if visible.is_empty() { return Span { start: 0, end: 0 } }
