@@ -57,12 +57,22 @@ pub type Grid {
 }
   claim @x.is_line_of(@layout.x, @layout.cell_width, @layout.columns)
   claim @y.is_line_of(@layout.y, @layout.cell_height, @layout.rows)
+  claim every cell in @cells { dry_mark <= cell < F32.infinity() }
 
 // Both lists go row by row. A dry cell's height is discarded, so it can be anything, even NaN.
 pub fn Grid.new(layout: Layout, take heights: List<F32>, dry: [Bool]) -> Grid fails GridError {
   claim if succeeds {
     result.layout == layout and every i, is_dry in dry {
       identical(water(result.cells[i]), if is_dry { none } else { some((old heights)[i]) })
+    }
+  }
+
+  claim if succeeds {
+    every row in 0..layout.rows {
+      every column in 0..layout.columns {
+        i = row * layout.columns + column
+        identical(result.water_at(column, row), if dry[i] { none } else { some((old heights)[i]) })
+      }
     }
   }
 
@@ -110,11 +120,28 @@ fn water(cell: F32) -> F32? {
 // Returns a cell's water height, or none if it's dry.
 pub fn Grid.height_at(self, column: Int, row: Int) -> F32? {
   require 0 <= column < @layout.columns, 0 <= row < @layout.rows
+  claim identical(result, @water_at(column, row))
 
   water(@cells[row * @layout.columns + column])
 }
 
 // Returns part of a row as it's stored, with `dry_mark` for each dry cell.
 internal fn Grid.cells_in(self, row: Int, columns: Span) -> [F32] {
+  claim result.size == columns.end - columns.start
+  claim every i, cell in result { identical(cell, @stored(columns.start + i, row)) }
+
   @cells.chunk(row, @layout.columns)[columns.start..columns.end]
+}
+
+// What claims call a cell's height. It's none if the cell is dry.
+internal spec fn Grid.water_at(self, column: Int, row: Int) -> F32? {
+  if @stored(column, row) > dry_mark { @stored(column, row) } else { none }
+}
+
+internal spec fn Grid.stored(self, column: Int, row: Int) -> F32 {
+  opaque
+
+  claim dry_mark <= result < F32.infinity()
+
+  @cells.get(row * @layout.columns + column) else dry_mark
 }

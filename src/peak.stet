@@ -1,14 +1,57 @@
 // Paints the greatest wet height under each pixel. Heights are only compared and copied, so the
 // result is exact. Dry cells need no test, since their mark is below all water.
 
+part proofs/peak
+
 import ./grid { Grid, dry_mark }
+import ./proofs/under { Place, is_under, is_under_any, stored_in }
+import ./rules { Cell }
+import ./span { Span }
 import ./stepping { Reach }
-import ./strips { Patch, Strip }
+import ./strips { Patch, Strip, cells_in_patch, patch_is_sound }
+import ./tiles { Tile }
 
 // Every pixel has to start as uncovered.
 pub fn paint(strip: Strip, grids: [Grid], edit pixels: [F32]) {
+  proved require pixels.size <= (strip.rows.end - strip.rows.start) * strip.frame.x.count
+  claim every at, pixel in pixels {
+    if (old pixels)[at].is_nan() { is_peak_of(pixel, grids, strip.tiles, strip.place_of(at)) }
+  }
+
   var painter = Painter {}
-  strip.each_patch(grids, patch => painter.add(patch, edit pixels))
+  spec var done = 0
+  strip.each_patch(grids, patch => {
+    // Each pixel is the peak of the tiles that are done.
+    invariant every at, pixel in pixels {
+      if (old pixels)[at].is_nan() {
+        is_peak_of(pixel, grids, strip.tiles[..done], strip.place_of(at))
+      }
+    }
+
+    spec before = pixels
+    proof patch_is_sound(patch, strip, grids, strip.tiles[done])
+    painter.add(patch, edit pixels)
+    prove every at, pixel in pixels {
+      if (old pixels)[at].is_nan() {
+        is_peak_of(pixel, grids, strip.tiles[..done + 1], strip.place_of(at))
+      }
+    } by {
+      one_more_tile(pixel, before[at], patch, strip, grids, done, at)
+    }
+
+    spec done += 1
+  })
+}
+
+// The pixel holds the greatest of the tiles' cells under it, or is still uncovered if there's none.
+pub spec fn is_peak_of(pixel: F32, grids: [Grid], tiles: [Tile], place: Place) -> Bool {
+  opaque
+  (every cell: Cell {
+    if is_under_any(grids, tiles, cell, place) { pixel >= stored_in(grids, cell) }
+  })
+    and (pixel.is_nan() or any cell: Cell {
+      is_under_any(grids, tiles, cell, place) and identical(pixel, stored_in(grids, cell))
+    })
 }
 
 // For the row of pixels in hand, the peak of each column of cells, and then of each pixel.
@@ -16,16 +59,21 @@ type Painter { by_column: List<F32> = [], by_pixel: List<F32> = [] }
 
 // Cells are combined downward first, where whole rows go through vector instructions.
 simd fn Painter.add(edit self, patch: Patch, edit pixels: [F32]) {
+  proved require patch.fits()
+  proved require every reach in patch.down.reaches { reach.first <= reach.last }
+  proved require every reach in patch.across.reaches { reach.first <= reach.last }
+  claim every at, pixel in pixels {
+    is_painted(pixel, (old pixels)[at], patch, at, patch.down.reaches.size)
+  }
+
   columns = patch.columns()
 
   for i, rows in patch.down.reaches {
-    if not patch.repeats_row(i) {
-      @by_column.clear()
-      @by_column.extend(patch.grid.cells_in(rows.first, columns))
-      for row in rows.first + 1..=rows.last {
-        raise(edit @by_column, patch.grid.cells_in(row, columns))
-      }
+    invariant every at, pixel in pixels { is_painted(pixel, (old pixels)[at], patch, at, i) }
+    invariant i == 0 or are_peaks(@by_pixel, patch, patch.down.reaches[i - 1])
 
+    if not patch.repeats_row(i) {
+      combine_down(patch.grid, rows, columns, edit @by_column)
       combine_across(@by_column, columns.start, patch.across.reaches, edit @by_pixel)
     }
 
@@ -34,16 +82,42 @@ simd fn Painter.add(edit self, patch: Patch, edit pixels: [F32]) {
   }
 }
 
+inline fn combine_down(grid: Grid, rows: Reach, columns: Span, edit by_column: List<F32>) {
+  proved require rows.first <= rows.last
+  claim by_column.size == columns.end - columns.start
+  claim every i, peak in by_column {
+    is_column_peak(peak, grid, columns.start + i, rows.first, rows.last + 1)
+  }
+
+  by_column.clear()
+  by_column.extend(grid.cells_in(rows.first, columns))
+  for row in rows.first + 1..rows.last + 1 { raise(edit by_column, grid.cells_in(row, columns)) }
+}
+
 inline fn combine_across(
   by_column: [F32],
   first_column: Int,
   reaches: [Reach],
   edit by_pixel: List<F32>,
 ) {
+  proved require every height in by_column { height >= dry_mark }
+  proved require every reach in reaches { reach.first <= reach.last }
+  claim by_pixel.size == reaches.size
+  claim every i, reach in reaches {
+    is_greatest(by_pixel[i], by_column, reach.first - first_column, reach.last - first_column + 1)
+  }
+
   by_pixel.clear()
   for reach in reaches {
     var peak = dry_mark
-    for height in by_column[reach.first - first_column..=reach.last - first_column] {
+    spec start = reach.first - first_column
+    for seen, height in by_column[reach.first - first_column..=reach.last - first_column] {
+      invariant if seen == 0 {
+        identical(peak, dry_mark)
+      } else {
+        is_greatest(peak, by_column, start, start + seen)
+      }
+
       peak = higher(peak, height)
     }
 
@@ -53,6 +127,7 @@ inline fn combine_across(
 
 inline fn raise(edit peaks: [F32], heights: [F32]) {
   require peaks.size == heights.size
+  claim every i, peak in peaks { identical(peak, higher((old peaks)[i], heights[i])) }
 
   for i in 0..peaks.size { peaks[i] = higher(peaks[i], heights[i]) }
 }

@@ -24,6 +24,9 @@ internal fn Picture.new(columns: Int, rows: Int, take heights: List<F32>) -> Pic
 pub fn Picture.at(self, column: Int, row: Int) -> Pixel {
   require 0 <= column < @columns, 0 <= row < @rows
 
-  height = @heights[row * @columns + column]
+  pixel_of(@heights[row * @columns + column])
+}
+
+internal fn pixel_of(height: F32) -> Pixel {
   if height.is_nan() { :uncovered } else if height == dry_mark { :dry } else { :water(height) }
 }

@@ -4,6 +4,8 @@
 // A point (x, y) stands for the unit square of ground that has its corner there.
 
 import ./grid { Grid, Layout }
+import ./picture { Pixel }
+import ./viewport { Viewport }
 
 pub spec fn covers(layout: Layout, x: Int, y: Int) -> Bool {
   layout.x <= x < layout.x + layout.columns * layout.cell_width
@@ -19,5 +21,64 @@ pub spec fn owns(grids: [Grid], grid: Int, x: Int, y: Int) -> Bool {
       cell_area(grids[grid].layout) < cell_area(other.layout)
         or (cell_area(grids[grid].layout) == cell_area(other.layout) and grid >= i)
     }
+  }
+}
+
+// A cell of one of the grids.
+pub data Cell { grid: Int, column: Int, row: Int }
+
+// A pixel of a viewport.
+pub spec data Spot { view: Viewport, column: Int, row: Int }
+
+// Along one axis, whether a pixel overlaps the unit of ground that's `unit` from the viewport's
+// edge. The pixel goes from pixel * size / pixels to (pixel + 1) * size / pixels.
+pub spec fn overlaps(size: Int, pixels: Int, pixel: Int, unit: Int) -> Bool {
+  unit * pixels < (pixel + 1) * size and pixel * size < (unit + 1) * pixels
+}
+
+pub spec fn shows(spot: Spot, x: Int, y: Int) -> Bool {
+  overlaps(spot.view.width, spot.view.columns, spot.column, x - spot.view.x)
+    and overlaps(spot.view.height, spot.view.rows, spot.row, y - spot.view.y)
+}
+
+pub spec fn is_in(layout: Layout, cell: Cell, x: Int, y: Int) -> Bool {
+  cell.column * layout.cell_width <= x - layout.x < (cell.column + 1) * layout.cell_width
+    and cell.row * layout.cell_height <= y - layout.y < (cell.row + 1) * layout.cell_height
+}
+
+// A cell contributes to a pixel if it has some ground under it that no finer grid covers.
+pub spec fn contributes(grids: [Grid], cell: Cell, spot: Spot) -> Bool {
+  opaque
+  any x: Int {
+    any y: Int {
+      shows(spot, x, y)
+        and owns(grids, cell.grid, x, y)
+        and is_in(grids[cell.grid].layout, cell, x, y)
+    }
+  }
+}
+
+// A cell's height, or none if it's dry.
+pub spec fn water_in(grids: [Grid], cell: Cell) -> F32? {
+  if 0 <= cell.grid < grids.size { grids[cell.grid].water_at(cell.column, cell.row) } else { none }
+}
+
+// The pixel is exactly the greatest wet height among the cells that contribute to it.
+pub spec fn is_peak(pixel: Pixel, grids: [Grid], spot: Spot) -> Bool {
+  match pixel {
+    :water(peak) => (any cell: Cell {
+      contributes(grids, cell, spot)
+        and water_in(grids, cell) is some(height)
+        and identical(height, peak)
+    })
+      and every cell: Cell {
+        if contributes(grids, cell, spot) and water_in(grids, cell) is some(height) {
+          height <= peak
+        }
+      }
+    :dry => (any cell: Cell { contributes(grids, cell, spot) }) and every cell: Cell {
+      if contributes(grids, cell, spot) { water_in(grids, cell) is none }
+    }
+    :uncovered => every cell: Cell { not contributes(grids, cell, spot) }
   }
 }

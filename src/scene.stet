@@ -1,37 +1,26 @@
 // A set of grids, with the ground already divided among them.
 
-part sources
+part sources, proofs/scene
 
 import ./average
 import ./grid { Grid }
 import ./peak
-import ./picture { Picture, uncovered_mark }
-import ./rules { covers, owns }
+import ./picture { Picture, pixel_of, uncovered_mark }
+import ./proofs/under {
+  Place, are_tiles_of, is_under, is_under_any, stored_in, under_is_contributing,
+}
+import ./rules { Cell, Spot, contributes, covers, is_peak, owns }
 import ./span { Span }
 import ./stepping { Walk }
 import ./stretches { Footprint, Stretch, are_in_order, hold }
-import ./strips { rows_per_strip }
-import ./tiles { Tile, are_apart, divide_ground, have }
-import ./viewport { Frame, Viewport, ViewportError }
+import ./strips { Strip, rows_per_strip, shows_in }
+import ./tiles { Tile, are_apart, divide_ground }
+import ./viewport { Frame, Viewport, ViewportError, is_valid }
 
 // Ownership doesn't depend on the viewport, so one scene serves any number of pictures.
 pub type Scene { pub readonly grids: List<Grid>, tiles: List<Tile> }
   // Each covered point is in exactly one tile, which belongs to the finest grid over it.
-  claim every tile in @tiles { is_tile_of(@grids, tile) }
-  claim every grid in @grids {
-    every x: Int {
-      every y: Int {
-        if covers(grid.layout, x, y) { have(@tiles, x, y) }
-      }
-    }
-  }
-  claim are_apart(@tiles)
-
-spec fn is_tile_of(grids: [Grid], tile: Tile) -> Bool {
-  tile.x.start < tile.x.end and tile.y.start < tile.y.end and every x in tile.x.start..tile.x.end {
-    every y in tile.y.start..tile.y.end { owns(grids, tile.grid, x, y) }
-  }
-}
+  claim are_tiles_of(@grids, @tiles) and are_apart(@tiles)
 
 // The grids can come in any order, and needn't line up or lie inside each other.
 pub fn Scene.new(take grids: List<Grid>) -> Scene {
@@ -67,17 +56,41 @@ pub type Mode = average | peak
 
 // Paints a picture, on all cores. The result doesn't depend on how many there are.
 pub fn Scene.paint(self, view: Viewport, mode: Mode) -> Picture fails ViewportError {
-  all_strips = strips.cut(Frame.new(view), @tiles)
+  claim succeeds == is_valid(view)
+  claim if succeeds { result.columns == view.columns and result.rows == view.rows }
+
+  // Each pixel is exactly the greatest wet height among the cells that contribute to it.
+  claim if succeeds and mode is :peak {
+    every row in 0..view.rows {
+      every column in 0..view.columns {
+        is_peak(result.at(column, row), @grids, Spot { view, column, row })
+      }
+    }
+  }
+
+  frame = Frame.new(view)
+  all_strips = strips.cut(frame, @tiles)
   strip_size = min(rows_per_strip, view.rows) * view.columns
 
   var heights = List.filled(view.columns * view.rows, uncovered_mark)
   heights.parallel_chunks(strip_size, (start, edit pixels) => {
+    // The strips before this one are finished, and the rest are untouched.
+    invariant every at in start..heights.size { heights[at].is_nan() }
+    invariant every at in 0..min(start, heights.size) {
+      is_finished(heights[at], self, frame, mode, at)
+    }
+
     strip = all_strips[start / strip_size]
     match mode {
       :average => average.paint(strip, @grids, edit pixels)
       :peak => peak.paint(strip, @grids, edit pixels)
     }
+
+    prove every at, pixel in pixels { is_finished(pixel, self, frame, mode, start + at) } by {
+      strip_finishes(pixel, self, frame, mode, strip, start / strip_size, at)
+    }
   })
 
+  proof finished_picture(heights, self, frame, view, mode)
   Picture.new(view.columns, view.rows, heights)
 }

@@ -61,7 +61,6 @@ pub fn Walk.step(edit self, cells: CellAxis, owned: Span, axis: PixelAxis, wante
     needed = min((pixel + 1) * pixel_ticks, stop) - at
     spec from = at
     prove needed > 0
-    prove edge(cells, axis, cell) <= at < edge(cells, axis, cell + 1)
     prove min(at + left_of_cell, stop) == min(edge(cells, axis, cell + 1), stop)
     at += needed
     if needed <= left_of_cell {

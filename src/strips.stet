@@ -1,8 +1,12 @@
 // Cuts a picture into strips of rows, which can be painted independently.
 
+part proofs/strips
+
 import ./grid { Grid }
+import ./proofs/under { Place, is_under }
+import ./rules { Cell }
 import ./span { Span }
-import ./stepping { Walk }
+import ./stepping { Walk, cells_in_walk }
 import ./tiles { Tile }
 import ./viewport { Frame }
 
@@ -10,26 +14,62 @@ import ./viewport { Frame }
 pub const rows_per_strip = 16
 
 // Some rows of a picture, and the tiles that show in them.
-pub type Strip { frame: Frame, rows: Span, tiles: List<Tile> = [] }
+pub type Strip {
+  pub readonly frame: Frame,
+  pub readonly rows: Span,
+  pub readonly tiles: List<Tile> = [],
+}
 
 pub fn cut(frame: Frame, tiles: [Tile]) -> List<Strip> {
+  claim every i, strip in result {
+    strip.frame == frame
+      and strip.rows.start == i * rows_per_strip
+      and strip.rows.end == (i + 1) * rows_per_strip
+      and strip.tiles == tiles.filter(tile => shows_in(tile, frame, i))
+  }
+
   var strips = List.filled_by(frame.y.count.ceil_div(rows_per_strip), i => {
     Strip { frame, rows: Span { start: i * rows_per_strip, end: (i + 1) * rows_per_strip } }
   })
 
-  for tile in tiles {
-    if frame.x.pixels_over(tile.x).is_empty() { continue }
+  for done, tile in tiles {
+    invariant every i, strip in strips {
+      strip.frame == frame
+        and strip.rows.start == i * rows_per_strip
+        and strip.rows.end == (i + 1) * rows_per_strip
+        and strip.tiles == tiles[..done].filter(each => shows_in(each, frame, i))
+    }
+
+    columns = frame.x.pixels_over(tile.x)
+    if columns.is_empty() { continue }
     rows = frame.y.pixels_over(tile.y)
     for i in rows.start / rows_per_strip..rows.end.ceil_div(rows_per_strip) {
       strips[i].tiles.push(tile)
+    }
+
+    prove every i in 0..strips.size {
+      shows_in(tile, frame, i)
+        == (rows.start / rows_per_strip <= i < rows.end.ceil_div(rows_per_strip))
+    } by {
+      shows_in_rows(tile, frame, i, columns, rows)
     }
   }
 
   strips
 }
 
-// The part of one tile that shows in a strip. It has at least one pixel.
-pub data Patch { grid: read Grid, across: read Walk, down: read Walk, corner: Int, stride: Int }
+// Some pixel of the strip with this number shows some of the tile.
+pub spec fn shows_in(tile: Tile, frame: Frame, strip: Int) -> Bool {
+  opaque
+  (any column in 0..frame.x.count { frame.x.ticks_between(column, tile.x.start, tile.x.end) > 0 })
+    and any row in strip * rows_per_strip..(strip + 1) * rows_per_strip {
+      frame.y.ticks_between(row, tile.y.start, tile.y.end) > 0
+    }
+}
+
+// The part of one tile that shows in a strip. It has at least one pixel, and its first row is row
+// `top` of the strip.
+pub data Patch { grid: read Grid, across: read Walk, down: read Walk, top: Int, stride: Int }
 
 pub fn Strip.each_patch(self, grids: [Grid], visit: fn(Patch)) {
   stride = @frame.x.count
@@ -39,8 +79,7 @@ pub fn Strip.each_patch(self, grids: [Grid], visit: fn(Patch)) {
     grid = grids[tile.grid]
     across.step(grid.x, tile.x, @frame.x, Span { start: 0, end: stride })
     down.step(grid.y, tile.y, @frame.y, @rows)
-    corner = (down.first_pixel - @rows.start) * stride + across.first_pixel
-    visit(Patch { grid, across, down, corner, stride })
+    visit(Patch { grid, across, down, top: down.first_pixel - @rows.start, stride })
   }
 }
 
@@ -52,7 +91,18 @@ pub fn Patch.columns(self) -> Span {
 
 // Returns where one of the patch's rows is among the strip's pixels.
 pub fn Patch.pixels_in_row(self, row: Int) -> Span {
-  start = @corner + row * @stride
+  claim result.end - result.start == @across.reaches.size
+  claim every at: Int {
+    if @fits() and at >= 0 {
+      result.has(at) == (@row_of(at) == row and 0 <= @column_of(at) < @across.reaches.size)
+    }
+  }
+
+  claim every at in result.start..result.end {
+    if @fits() and at >= 0 { @column_of(at) == at - result.start }
+  }
+
+  start = (@top + row) * @stride + @across.first_pixel
   Span { start, end: start + @across.reaches.size }
 }
 

@@ -55,7 +55,7 @@ pub fn PixelAxis.pixels_over(self, span: Span) -> Span {
     result.has(pixel) == (max(pixel * size, from) < min((pixel + 1) * size, to))
   }
 
-  claim 0 <= result.start <= result.end <= @count
+  claim 0 <= result.start < result.end <= @count or result.start == result.end == 0
 
   visible = @ground.overlap(span)
   if visible.is_empty() { return Span { start: 0, end: 0 } }
@@ -70,8 +70,30 @@ pub fn PixelAxis.pixels_over(self, span: Span) -> Span {
 pub data Frame { x: PixelAxis, y: PixelAxis }
 
 pub fn Frame.new(view: Viewport) -> Frame fails ViewportError {
+  claim succeeds == is_valid(view)
+  claim if succeeds { result.is_of(view) }
+
   x = PixelAxis.new(view.x, view.width, view.columns)
   y = PixelAxis.new(view.y, view.height, view.rows)
   if view.columns.checked_mul(view.rows) is none { fail :too_large }
   Frame { x, y }
+}
+
+pub spec fn is_valid(view: Viewport) -> Bool {
+  view.width > 0
+    and view.height > 0
+    and view.columns > 0
+    and view.rows > 0
+    and max(view.x + view.width, view.y + view.height) <= Int.max_value()
+    and max(view.width * view.columns, view.height * view.rows) <= Int.max_value()
+    and view.columns * view.rows <= Int.max_value()
+}
+
+pub spec fn Frame.is_of(self, view: Viewport) -> Bool {
+  @x.ground.start == view.x
+    and @x.ground.end == view.x + view.width
+    and @x.count == view.columns
+    and @y.ground.start == view.y
+    and @y.ground.end == view.y + view.height
+    and @y.count == view.rows
 }

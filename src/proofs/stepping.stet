@@ -45,14 +45,26 @@ proof fn reach_from_edges(
   }
 
   prove every cell: Int {
-    if cell > reach.first { edge(cells, axis, cell) > from }
-  }
-
-  prove every cell: Int {
     if cell < reach.last { edge(cells, axis, cell + 1) < to }
   }
+}
 
-  prove every cell: Int {
-    if cell > reach.last { edge(cells, axis, cell) >= to }
+// For a wanted pixel, the cells under it are those in its reach, and there are none if it has none.
+pub proof fn cells_in_walk(
+  walk: Walk,
+  cells: CellAxis,
+  owned: Span,
+  axis: PixelAxis,
+  wanted: Span,
+  pixel: Int,
+) {
+  require walk.is_over(cells, owned, axis, wanted), wanted.start <= pixel < wanted.end
+  claim every cell: Int {
+    (ticks_under(cells, owned, axis, pixel, cell) > 0)
+      == walk.has_cell(pixel - walk.first_pixel, cell)
   }
+}
+
+pub spec fn Walk.has_cell(self, i: Int, cell: Int) -> Bool {
+  0 <= i < @reaches.size and @reaches[i].first <= cell <= @reaches[i].last
 }

@@ -1,0 +1,82 @@
+// Why strips that are each painted right make a picture that keeps the rules.
+
+part of scene
+
+// What the picture holds at a position in its list, once that pixel's strip has been painted.
+spec fn is_finished(pixel: F32, scene: Scene, frame: Frame, mode: Mode, at: Int) -> Bool {
+  opaque
+  place = Place { frame, column: at.floor_mod(frame.x.count), row: at.floor_div(frame.x.count) }
+  match mode {
+    :average => true
+    :peak => peak.is_peak_of(pixel, scene.grids, scene.tiles, place)
+  }
+}
+
+proof fn strip_finishes(
+  pixel: F32,
+  scene: Scene,
+  frame: Frame,
+  mode: Mode,
+  strip: Strip,
+  number: Int,
+  at: Int,
+) {
+  require strip.frame == frame, strip.rows.start == number * rows_per_strip
+  require strip.tiles == scene.tiles.filter(tile => shows_in(tile, frame, number))
+  require 0 <= at < rows_per_strip * frame.x.count
+  require if mode is :peak {
+    peak.is_peak_of(pixel, scene.grids, strip.tiles, strip.place_of(at))
+  }
+
+  claim is_finished(pixel, scene, frame, mode, number * rows_per_strip * frame.x.count + at)
+
+  place = strip.place_of(at)
+  position = number * rows_per_strip * frame.x.count + at
+  prove position.floor_div(frame.x.count) == place.row
+    and position.floor_mod(frame.x.count) == place.column
+  prove number * rows_per_strip <= place.row < (number + 1) * rows_per_strip
+  prove every tile in scene.tiles {
+    every cell: Cell {
+      if is_under(scene.grids, tile, cell, place) { shows_in(tile, frame, number) }
+    }
+  } by {
+    prove frame.x.ticks_between(place.column, tile.x.start, tile.x.end) > 0
+    prove frame.y.ticks_between(place.row, tile.y.start, tile.y.end) > 0
+  }
+}
+
+proof fn finished_picture(heights: [F32], scene: Scene, frame: Frame, view: Viewport, mode: Mode) {
+  require frame.is_of(view), heights.size == view.columns * view.rows
+  require every at, height in heights { is_finished(height, scene, frame, mode, at) }
+  claim every row in 0..view.rows {
+    every column in 0..view.columns {
+      if mode is :peak {
+        is_peak(pixel_of(heights[row * view.columns + column]), scene.grids, Spot {
+          view,
+          column,
+          row,
+        })
+      }
+    }
+  } by {
+    finished_peak(heights[row * view.columns + column], scene, frame, Spot { view, column, row })
+  }
+}
+
+proof fn finished_peak(height: F32, scene: Scene, frame: Frame, spot: Spot) {
+  require frame.is_of(spot.view),
+    0 <= spot.column < spot.view.columns,
+    0 <= spot.row < spot.view.rows
+  require is_finished(height, scene, frame, :peak, spot.row * spot.view.columns + spot.column)
+  claim is_peak(pixel_of(height), scene.grids, spot)
+
+  place = Place { frame, column: spot.column, row: spot.row }
+  at = spot.row * spot.view.columns + spot.column
+  prove at.floor_div(frame.x.count) == spot.row and at.floor_mod(frame.x.count) == spot.column
+  prove peak.is_peak_of(height, scene.grids, scene.tiles, place)
+  prove every cell: Cell {
+    is_under_any(scene.grids, scene.tiles, cell, place) == contributes(scene.grids, cell, spot)
+  } by {
+    under_is_contributing(scene.grids, scene.tiles, cell, place, spot)
+  }
+}
