@@ -9,9 +9,9 @@ import ./picture { Picture, pixel_of, uncovered_mark }
 import ./proofs/under {
   Place, are_tiles_of, is_under, is_under_any, stored_in, under_is_contributing,
 }
-import ./rules { Cell, Spot, contributes, covers, is_peak, owns }
+import ./rules { Cell, Spot, contributes, covers, is_peak, owns, water_in }
 import ./span { Span }
-import ./stepping { Walk }
+import ./stepping { Walk, cells_in_walk }
 import ./stretches { Footprint, Stretch, are_in_order, hold }
 import ./strips { Strip, rows_per_strip, shows_in }
 import ./tiles { Tile, are_apart, divide_ground }
