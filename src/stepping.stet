@@ -48,7 +48,7 @@ pub fn Walk.step(edit self, cells: CellAxis, owned: Span, axis: PixelAxis, wante
   for pixel in pixels.start..pixels.end {
     invariant @reaches.size == pixel - pixels.start
     invariant every i, reach in @reaches {
-      is_reach(reach, cell_ticks, cells, owned, axis, pixels.start + i)
+      reach.run(cell_ticks) == run_under(cells, owned, axis, pixels.start + i)
     }
 
     invariant at
@@ -59,21 +59,12 @@ pub fn Walk.step(edit self, cells: CellAxis, owned: Span, axis: PixelAxis, wante
     if left_of_cell == 0 { (cell, left_of_cell) = (cell + 1, cell_ticks) }
 
     needed = min((pixel + 1) * pixel_ticks, stop) - at
-    spec from = at
+    prove at == first_tick(owned, axis, pixel) and at + needed == end_tick(owned, axis, pixel)
     prove needed > 0
     prove min(at + left_of_cell, stop) == min(edge(cells, axis, cell + 1), stop)
     at += needed
     if needed <= left_of_cell {
-      proof reach_from_edges(
-        Reach { first: cell, last: cell, head: needed, tail: 0 },
-        cell_ticks,
-        cells,
-        owned,
-        axis,
-        pixel,
-        from,
-        at,
-      )
+      proof run_from_edges(cells, owned, axis, pixel, cell, cell)
       @reaches.push(Reach { first: cell, last: cell, head: needed, tail: 0 })
       left_of_cell -= needed
     } else {
@@ -84,16 +75,7 @@ pub fn Walk.step(edit self, cells: CellAxis, owned: Span, axis: PixelAxis, wante
       prove whole_cells == 0 or cell_ticks == cells.cell_size * axis.count
       prove edge(cells, axis, last) == at - tail
       prove at <= edge(cells, axis, last + 1)
-      proof reach_from_edges(
-        Reach { first: cell, last, head: left_of_cell, tail },
-        cell_ticks,
-        cells,
-        owned,
-        axis,
-        pixel,
-        from,
-        at,
-      )
+      proof run_from_edges(cells, owned, axis, pixel, cell, last)
       @reaches.push(Reach { first: cell, last, head: left_of_cell, tail })
       (cell, left_of_cell) = (last, cell_ticks - tail)
     }
@@ -115,41 +97,41 @@ pub spec fn Walk.is_over(
   axis: PixelAxis,
   wanted: Span,
 ) -> Bool {
-  (every pixel: Int {
-    (@first_pixel <= pixel < @first_pixel + @reaches.size)
-      == (wanted.start <= pixel < wanted.end
-        and axis.ticks_between(pixel, owned.start, owned.end) > 0)
-  })
+  @first_pixel + @reaches.size <= Int.max_value()
+    and (every pixel: Int {
+      (@first_pixel <= pixel < @first_pixel + @reaches.size)
+        == (wanted.start <= pixel < wanted.end
+          and axis.ticks_between(pixel, owned.start, owned.end) > 0)
+    })
     and every i, reach in @reaches {
-      is_reach(reach, @cell_ticks, cells, owned, axis, @first_pixel + i)
+      reach.run(@cell_ticks) == run_under(cells, owned, axis, @first_pixel + i)
     }
 }
 
-// A reach has just the cells whose owned parts lie under its pixel, and says how much each covers.
-pub spec fn is_reach(
-  reach: Reach,
-  cell_ticks: Int,
-  cells: CellAxis,
-  owned: Span,
-  axis: PixelAxis,
-  pixel: Int,
-) -> Bool {
+// A reach, with the ticks of each whole cell between its ends.
+pub spec data Run { first: Int, last: Int, head: Int, tail: Int, whole: Int }
+
+pub spec fn Reach.run(self, cell_ticks: Int) -> Run {
+  Run { first: @first, last: @last, head: @head, tail: @tail, whole: cell_ticks }
+}
+
+pub spec fn Run.ticks_of(self, cell: Int) -> Int {
+  if cell == @first { @head } else if cell == @last { @tail } else { @whole }
+}
+
+// One pixel's reach, found by dividing and not by stepping. `cell_in_run` shows that it has just
+// the cells that own some of the pixel, with the ticks that each covers.
+pub spec fn run_under(cells: CellAxis, owned: Span, axis: PixelAxis, pixel: Int) -> Run {
   opaque
-  reach.first <= reach.last
-    and (every cell: Int {
-      (reach.first <= cell <= reach.last) == (ticks_under(cells, owned, axis, pixel, cell) > 0)
-    })
-    and (reach.first < reach.last or reach.tail == 0)
-    and every cell in reach.first..reach.last + 1 {
-      ticks_under(cells, owned, axis, pixel, cell)
-        == if cell == reach.first {
-          reach.head
-        } else if cell == reach.last {
-          reach.tail
-        } else {
-          cell_ticks
-        }
-    }
+  first = cell_at(cells, axis, first_tick(owned, axis, pixel))
+  last = cell_at(cells, axis, end_tick(owned, axis, pixel) - 1)
+  Run {
+    first,
+    last,
+    head: ticks_under(cells, owned, axis, pixel, first),
+    tail: if first == last { 0 } else { ticks_under(cells, owned, axis, pixel, last) },
+    whole: min(cells.cell_size, axis.ground.end - axis.ground.start) * axis.count,
+  }
 }
 
 // How many ticks of a pixel the owned part of one cell covers. It's 0 or less if none.

@@ -6,7 +6,7 @@ import ./grid { Grid }
 import ./proofs/under { Place, is_under }
 import ./rules { Cell }
 import ./span { Span }
-import ./stepping { Walk, cells_in_walk }
+import ./stepping { Walk, cells_in_walk, reaches_have_cells }
 import ./tiles { Tile }
 import ./viewport { Frame }
 

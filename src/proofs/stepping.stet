@@ -7,45 +7,90 @@ spec fn edge(cells: CellAxis, axis: PixelAxis, cell: Int) -> Int {
   (cells.ground.start + cell * cells.cell_size - axis.ground.start) * axis.count
 }
 
-// The owned part of a pixel goes from tick `from` to tick `to`. A reach is right if its first and
-// last cells hold those ends, since the cells' edges are in order.
-proof fn reach_from_edges(
-  reach: Reach,
-  cell_ticks: Int,
+// The cell that a tick is in.
+spec fn cell_at(cells: CellAxis, axis: PixelAxis, tick: Int) -> Int {
+  opaque
+
+  claim edge(cells, axis, result) <= tick < edge(cells, axis, result + 1)
+
+  (tick - edge(cells, axis, 0)).floor_div(cells.cell_size * axis.count)
+}
+
+// Where the owned part of a pixel starts and ends.
+spec fn first_tick(owned: Span, axis: PixelAxis, pixel: Int) -> Int {
+  size = axis.ground.end - axis.ground.start
+  max((max(owned.start, axis.ground.start) - axis.ground.start) * axis.count, pixel * size)
+}
+
+spec fn end_tick(owned: Span, axis: PixelAxis, pixel: Int) -> Int {
+  size = axis.ground.end - axis.ground.start
+  min((min(owned.end, axis.ground.end) - axis.ground.start) * axis.count, (pixel + 1) * size)
+}
+
+proof fn ticks_from_edges(cells: CellAxis, owned: Span, axis: PixelAxis, pixel: Int, cell: Int) {
+  claim ticks_under(cells, owned, axis, pixel, cell)
+    == min(end_tick(owned, axis, pixel), edge(cells, axis, cell + 1))
+      - max(first_tick(owned, axis, pixel), edge(cells, axis, cell))
+}
+
+proof fn edges_are_in_order(cells: CellAxis, axis: PixelAxis, a: Int, b: Int) {
+  claim (a < b) == (edge(cells, axis, a) < edge(cells, axis, b))
+  claim (a < b) == (edge(cells, axis, a + 1) <= edge(cells, axis, b))
+  claim (b < a) == (edge(cells, axis, b + 1) <= edge(cells, axis, a))
+}
+
+// A step has found the right cells if they hold the two ends of the pixel's owned part.
+proof fn run_from_edges(
   cells: CellAxis,
   owned: Span,
   axis: PixelAxis,
   pixel: Int,
-  from: Int,
-  to: Int,
+  first: Int,
+  last: Int,
 ) {
-  spec size = axis.ground.end - axis.ground.start
+  spec from = first_tick(owned, axis, pixel)
+  spec to = end_tick(owned, axis, pixel)
 
-  require from
-    == max((max(owned.start, axis.ground.start) - axis.ground.start) * axis.count, pixel * size)
-  require to
-    == min((min(owned.end, axis.ground.end) - axis.ground.start) * axis.count, (pixel + 1) * size)
-  require from < to and reach.first <= reach.last
-  require edge(cells, axis, reach.first) <= from < edge(cells, axis, reach.first + 1)
-  require edge(cells, axis, reach.last) < to <= edge(cells, axis, reach.last + 1)
-  require reach.head == min(to, edge(cells, axis, reach.first + 1)) - from
-  require reach.tail
-    == if reach.first == reach.last { 0 } else { to - edge(cells, axis, reach.last) }
-  require reach.last <= reach.first + 1 or cell_ticks == cells.cell_size * axis.count
+  require from < to
+  require edge(cells, axis, first) <= from < edge(cells, axis, first + 1)
+  require edge(cells, axis, last) < to <= edge(cells, axis, last + 1)
 
-  claim is_reach(reach, cell_ticks, cells, owned, axis, pixel)
-
-  prove every cell: Int {
-    ticks_under(cells, owned, axis, pixel, cell)
-      == min(to, edge(cells, axis, cell + 1)) - max(from, edge(cells, axis, cell))
+  claim run_under(cells, owned, axis, pixel) == Run {
+    first,
+    last,
+    head: min(to, edge(cells, axis, first + 1)) - from,
+    tail: if first == last { 0 } else { to - edge(cells, axis, last) },
+    whole: min(cells.cell_size, axis.ground.end - axis.ground.start) * axis.count,
   }
 
-  prove every cell: Int {
-    if cell < reach.first { edge(cells, axis, cell + 1) <= from }
-  }
+  edges_are_in_order(cells, axis, first, cell_at(cells, axis, from))
+  edges_are_in_order(cells, axis, last, cell_at(cells, axis, to - 1))
+  edges_are_in_order(cells, axis, first, last)
+  ticks_from_edges(cells, owned, axis, pixel, first)
+  ticks_from_edges(cells, owned, axis, pixel, last)
+}
 
-  prove every cell: Int {
-    if cell < reach.last { edge(cells, axis, cell + 1) < to }
+// A run has just the cells whose owned parts lie under its pixel, and says how much each covers.
+pub proof fn cell_in_run(cells: CellAxis, owned: Span, axis: PixelAxis, pixel: Int, cell: Int) {
+  spec run = run_under(cells, owned, axis, pixel)
+  spec ticks = ticks_under(cells, owned, axis, pixel, cell)
+
+  require axis.ticks_between(pixel, owned.start, owned.end) > 0
+
+  claim run.first <= run.last
+  claim (run.first <= cell <= run.last) == (ticks > 0)
+  claim if ticks > 0 { run.ticks_of(cell) == ticks }
+
+  prove run.first == cell_at(cells, axis, first_tick(owned, axis, pixel))
+  prove run.last == cell_at(cells, axis, end_tick(owned, axis, pixel) - 1)
+  edges_are_in_order(cells, axis, run.first, run.last)
+  edges_are_in_order(cells, axis, run.first, cell)
+  edges_are_in_order(cells, axis, run.last, cell)
+  edges_are_in_order(cells, axis, cell, cell + 1)
+  ticks_from_edges(cells, owned, axis, pixel, cell)
+  prove if run.first < cell < run.last {
+    ticks == cells.cell_size * axis.count
+      and ticks <= (axis.ground.end - axis.ground.start) * axis.count
   }
 }
 
@@ -62,9 +107,26 @@ pub proof fn cells_in_walk(
   claim every cell: Int {
     (ticks_under(cells, owned, axis, pixel, cell) > 0)
       == walk.has_cell(pixel - walk.first_pixel, cell)
+  } by {
+    if axis.ticks_between(pixel, owned.start, owned.end) > 0 {
+      cell_in_run(cells, owned, axis, pixel, cell)
+    }
   }
 }
 
 pub spec fn Walk.has_cell(self, i: Int, cell: Int) -> Bool {
   0 <= i < @reaches.size and @reaches[i].first <= cell <= @reaches[i].last
+}
+
+pub proof fn reaches_have_cells(
+  walk: Walk,
+  cells: CellAxis,
+  owned: Span,
+  axis: PixelAxis,
+  wanted: Span,
+) {
+  require walk.is_over(cells, owned, axis, wanted)
+  claim every i, reach in walk.reaches { reach.first <= reach.last } by {
+    cell_in_run(cells, owned, axis, walk.first_pixel + i, 0)
+  }
 }

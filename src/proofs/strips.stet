@@ -64,6 +64,13 @@ pub proof fn patch_is_sound(patch: Patch, strip: Strip, grids: [Grid], tile: Til
   claim patch.fits()
   claim every reach in patch.across.reaches { reach.first <= reach.last }
   claim every reach in patch.down.reaches { reach.first <= reach.last }
+
+  reaches_have_cells(patch.across, patch.grid.x, tile.x, strip.frame.x, Span {
+    start: 0,
+    end: patch.stride,
+  })
+
+  reaches_have_cells(patch.down, patch.grid.y, tile.y, strip.frame.y, strip.rows)
 }
 
 // A tile's cells under a pixel are just those that the patch's two reaches have.
