@@ -4,6 +4,7 @@ part sources, proofs/scene
 
 import ./average
 import ./grid { Grid }
+import ./mean { Measure, is_shown, mean_of, total, waterless }
 import ./peak
 import ./picture { Picture, pixel_of, uncovered_mark }
 import ./proofs/under {
@@ -68,6 +69,16 @@ pub fn Scene.paint(self, view: Viewport, mode: Mode) -> Picture fails ViewportEr
     }
   }
 
+  // Each pixel is just what the formula for an average gives.
+  claim if succeeds and mode is :average {
+    every row in 0..view.rows {
+      every column in 0..view.columns {
+        place = Place { frame: Frame.new(view), column, row }
+        identical(result.heights[row * view.columns + column], mean_of(@grids, @tiles, place))
+      }
+    }
+  }
+
   frame = Frame.new(view)
   all_strips = strips.cut(frame, @tiles)
   strip_size = min(rows_per_strip, view.rows) * view.columns
@@ -75,7 +86,7 @@ pub fn Scene.paint(self, view: Viewport, mode: Mode) -> Picture fails ViewportEr
   var heights = List.filled(view.columns * view.rows, uncovered_mark)
   heights.parallel_chunks(strip_size, (start, edit pixels) => {
     // The strips before this one are finished, and the rest are untouched.
-    invariant every at in start..heights.size { heights[at].is_nan() }
+    invariant every at in start..heights.size { identical(heights[at], uncovered_mark) }
     invariant every at in 0..min(start, heights.size) {
       is_finished(heights[at], self, frame, mode, at)
     }

@@ -100,12 +100,6 @@ fn pieces_under(scene: Scene, frame: Frame, pixel_column: Int, pixel_row: Int) -
 
     spec before = pieces
     for row in rows.first..rows.last + 1 {
-      invariant every cell: Cell {
-        if lists(before, cell) or (is_under(scene.grids, tile, cell, place) and cell.row < row) {
-          lists(pieces, cell)
-        }
-      }
-
       row_ticks = F64(rows.ticks_of(row, down.cell_ticks))
       for column in columns.first..columns.last + 1 {
         invariant every cell: Cell {

@@ -47,9 +47,6 @@ pub fn Walk.step(edit self, cells: CellAxis, owned: Span, axis: PixelAxis, wante
 
   for pixel in pixels.start..pixels.end {
     invariant @reaches.size == pixel - pixels.start
-    invariant every i, reach in @reaches {
-      reach.run(cell_ticks) == run_under(cells, owned, axis, pixels.start + i)
-    }
 
     invariant at
       == min(stop, max((visible.start - axis.ground.start) * axis.count, pixel * pixel_ticks))

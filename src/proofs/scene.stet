@@ -7,7 +7,7 @@ spec fn is_finished(pixel: F32, scene: Scene, frame: Frame, mode: Mode, at: Int)
   opaque
   place = Place { frame, column: at.floor_mod(frame.x.count), row: at.floor_div(frame.x.count) }
   match mode {
-    :average => true
+    :average => identical(pixel, mean_of(scene.grids, scene.tiles, place))
     :peak => peak.is_peak_of(pixel, scene.grids, scene.tiles, place)
   }
 }
@@ -24,8 +24,9 @@ proof fn strip_finishes(
   require strip.frame == frame, strip.rows.start == number * rows_per_strip
   require strip.tiles == scene.tiles.filter(tile => shows_in(tile, frame, number))
   require 0 <= at < rows_per_strip * frame.x.count
-  require if mode is :peak {
-    peak.is_peak_of(pixel, scene.grids, strip.tiles, strip.place_of(at))
+  require match mode {
+    :average => identical(pixel, mean_of(scene.grids, strip.tiles, strip.place_of(at)))
+    :peak => peak.is_peak_of(pixel, scene.grids, strip.tiles, strip.place_of(at))
   }
 
   claim is_finished(pixel, scene, frame, mode, number * rows_per_strip * frame.x.count + at)
@@ -43,6 +44,36 @@ proof fn strip_finishes(
     prove frame.x.ticks_between(place.column, tile.x.start, tile.x.end) > 0
     prove frame.y.ticks_between(place.row, tile.y.start, tile.y.end) > 0
   }
+
+  prove every tile in scene.tiles {
+    if is_shown(tile, place) { shows_in(tile, frame, number) }
+  }
+
+  strip_has_the_total(:area, scene.grids, scene.tiles, place, number)
+  strip_has_the_total(:volume, scene.grids, scene.tiles, place, number)
+  prove identical(waterless(strip.tiles, place), waterless(scene.tiles, place))
+}
+
+// The tiles that a strip leaves out would have added nothing.
+proof fn strip_has_the_total(
+  measure: Measure,
+  grids: [Grid],
+  tiles: [Tile],
+  place: Place,
+  number: Int,
+) {
+  require every tile in tiles {
+    if is_shown(tile, place) { shows_in(tile, place.frame, number) }
+  }
+
+  claim identical(
+    total(measure, grids, tiles.filter(tile => shows_in(tile, place.frame, number)), place),
+    total(measure, grids, tiles, place),
+  )
+
+  if tiles.size > 0 {
+    strip_has_the_total(measure, grids, tiles[..tiles.size - 1], place, number)
+  }
 }
 
 proof fn finished_picture(heights: [F32], scene: Scene, frame: Frame, view: Viewport, mode: Mode) {
@@ -50,16 +81,18 @@ proof fn finished_picture(heights: [F32], scene: Scene, frame: Frame, view: View
   require every at, height in heights { is_finished(height, scene, frame, mode, at) }
   claim every row in 0..view.rows {
     every column in 0..view.columns {
-      if mode is :peak {
-        is_peak(pixel_of(heights[row * view.columns + column]), scene.grids, Spot {
-          view,
-          column,
-          row,
-        })
+      height = heights[row * view.columns + column]
+      match mode {
+        :average =>
+          identical(height, mean_of(scene.grids, scene.tiles, Place { frame, column, row }))
+        :peak => is_peak(pixel_of(height), scene.grids, Spot { view, column, row })
       }
     }
   } by {
-    finished_peak(heights[row * view.columns + column], scene, frame, Spot { view, column, row })
+    at = row * view.columns + column
+    if mode is :peak {
+      finished_peak(heights[at], scene, frame, Spot { view, column, row })
+    }
   }
 }
 

@@ -82,16 +82,9 @@ pub proof fn cell_in_run(cells: CellAxis, owned: Span, axis: PixelAxis, pixel: I
   claim if ticks > 0 { run.ticks_of(cell) == ticks }
 
   prove run.first == cell_at(cells, axis, first_tick(owned, axis, pixel))
-  prove run.last == cell_at(cells, axis, end_tick(owned, axis, pixel) - 1)
-  edges_are_in_order(cells, axis, run.first, run.last)
   edges_are_in_order(cells, axis, run.first, cell)
   edges_are_in_order(cells, axis, run.last, cell)
-  edges_are_in_order(cells, axis, cell, cell + 1)
   ticks_from_edges(cells, owned, axis, pixel, cell)
-  prove if run.first < cell < run.last {
-    ticks == cells.cell_size * axis.count
-      and ticks <= (axis.ground.end - axis.ground.start) * axis.count
-  }
 }
 
 // For a wanted pixel, the cells under it are those in its reach, and there are none if it has none.
