@@ -1,18 +1,18 @@
 // A set of grids, with the ground already divided among them.
 
-part sources, proofs/scene
+part laws, sources, proofs/laws, proofs/scene
 
 import ./average
-import ./grid { Grid }
-import ./mean { Measure, is_shown, mean_of, total, waterless }
+import ./grid { Grid, dry_mark }
+import ./mean { Measure, column_sum, columns_sum, is_shown, mean_of, tile_sum, total, waterless }
 import ./peak
-import ./picture { Picture, pixel_of, uncovered_mark }
+import ./picture { Picture, Pixel, pixel_of, uncovered_mark }
 import ./proofs/under {
   Place, are_tiles_of, is_under, is_under_any, stored_in, under_is_contributing,
 }
 import ./rules { Cell, Spot, contributes, covers, is_peak, owns, water_in }
 import ./span { Span }
-import ./stepping { Walk, cells_in_walk }
+import ./stepping { Run, Walk, cell_in_run, cells_in_walk, run_is_inside, run_under }
 import ./stretches { Footprint, Stretch, are_in_order, hold }
 import ./strips { Strip, rows_per_strip, shows_in }
 import ./tiles { Tile, are_apart, divide_ground }
@@ -27,8 +27,15 @@ pub type Scene { pub readonly grids: List<Grid>, tiles: List<Tile> }
 pub fn Scene.new(take grids: List<Grid>) -> Scene {
   claim identical(result.grids, old grids)
 
-  tiles = divide_ground(List.filled_by(grids.size, i => footprint(i, grids[i])))
+  // The tiles depend only on the grids' layouts.
+  claim result.tiles == divide_ground(footprints_of(old grids))
+
+  tiles = divide_ground(footprints_of(grids))
   Scene { grids, tiles }
+}
+
+fn footprints_of(grids: [Grid]) -> List<Footprint> {
+  List.filled_by(grids.size, i => footprint(i, grids[i]))
 }
 
 fn footprint(position: Size, grid: Grid) -> Footprint {

@@ -123,3 +123,16 @@ pub proof fn reaches_have_cells(
     cell_in_run(cells, owned, axis, walk.first_pixel + i, 0)
   }
 }
+
+// A run of ground that a grid covers has only cells that the grid has.
+pub proof fn run_is_inside(cells: CellAxis, count: Int, owned: Span, axis: PixelAxis, pixel: Int) {
+  spec run = run_under(cells, owned, axis, pixel)
+
+  require cells.ground.start <= owned.start,
+    owned.end <= cells.ground.start + count * cells.cell_size
+  require axis.ticks_between(pixel, owned.start, owned.end) > 0
+
+  claim 0 <= run.first <= run.last < count
+
+  cell_in_run(cells, owned, axis, pixel, run.last)
+}

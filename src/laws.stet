@@ -1,0 +1,69 @@
+// What must never happen to an average, whatever formula it's worked out by.
+
+part of scene
+
+// Dry land never turns into water, of height zero or any other. Nor does a coarse cell's water show
+// through a finer grid that's dry.
+pub proof fn no_water_comes_from_nowhere(scene: Scene, view: Viewport, column: Int, row: Int) {
+  spec spot = Spot { view, column, row }
+
+  require is_valid(view), 0 <= column < view.columns, 0 <= row < view.rows
+  require every cell: Cell {
+    if contributes(scene.grids, cell, spot) { water_in(scene.grids, cell) is none }
+  }
+
+  claim if scene.paint(view, :average) returns picture {
+    picture.at(column, row)
+      == if any cell: Cell { contributes(scene.grids, cell, spot) } {
+        Pixel.dry
+      } else {
+        Pixel.uncovered
+      }
+  }
+
+  place = Place { frame: Frame.new(view), column, row }
+  prove every cell: Cell {
+    is_under_any(scene.grids, scene.tiles, cell, place) == contributes(scene.grids, cell, spot)
+  } by {
+    under_is_contributing(scene.grids, scene.tiles, cell, place, spot)
+  }
+
+  dry_mean(scene, place)
+}
+
+// No change to a cell can alter a pixel that it doesn't contribute to. So a coarse cell has no say
+// where a finer grid covers it, and the cells that `sources` lists are all that made a pixel.
+pub proof fn other_cells_have_no_say(
+  a: List<Grid>,
+  b: List<Grid>,
+  view: Viewport,
+  column: Int,
+  row: Int,
+) {
+  spec spot = Spot { view, column, row }
+
+  require is_valid(view), 0 <= column < view.columns, 0 <= row < view.rows
+  require a.size == b.size, every i, grid in a { grid.layout == b[i].layout }
+  require every cell: Cell {
+    if contributes(a, cell, spot) { identical(water_in(a, cell), water_in(b, cell)) }
+  }
+
+  claim if Scene.new(a) returns one and Scene.new(b) returns other {
+    if one.paint(view, :average) returns first and other.paint(view, :average) returns second {
+      identical(first.at(column, row), second.at(column, row))
+    }
+  }
+
+  if Scene.new(a) returns one and Scene.new(b) returns other {
+    place = Place { frame: Frame.new(view), column, row }
+    prove every cell: Cell {
+      is_under_any(a, one.tiles, cell, place) == contributes(a, cell, spot)
+    } by {
+      under_is_contributing(a, one.tiles, cell, place, spot)
+    }
+
+    prove every i, grid in a { grid.x == b[i].x and grid.y == b[i].y }
+    prove footprints_of(a) == footprints_of(b)
+    same_mean(one, other, place)
+  }
+}
