@@ -32,9 +32,7 @@ pub fn Scene.sources(self, view: Viewport, column: Int, row: Int) -> List<Source
     }
   }
 
-  claim if succeeds {
-    every i in 1..result.size { result[i - 1].cell() < result[i].cell() }
-  }
+  claim if succeeds { are_in_cell_order(result) }
 
   frame = Frame.new(view)
   pieces = pieces_under(self, frame, column, row)
@@ -52,7 +50,7 @@ pub fn Scene.sources(self, view: Viewport, column: Int, row: Int) -> List<Source
 fn merged(take pieces: List<Source>) -> List<Source> {
   claim every source in result { has_like(old pieces, source) }
   claim every piece in old pieces { lists(result, cell_of(piece)) }
-  claim every i in 1..result.size { result[i - 1].cell() < result[i].cell() }
+  claim are_in_cell_order(result)
 
   pieces.sort_by(piece => piece.cell())
 
@@ -138,5 +136,12 @@ spec fn are_under(pieces: [Source], scene: Scene, place: Place) -> Bool {
   every piece in pieces {
     is_under_any(scene.grids, scene.tiles, cell_of(piece), place)
       and identical(piece.height, water_in(scene.grids, cell_of(piece)))
+  }
+}
+
+spec fn are_in_cell_order(sources: [Source]) -> Bool {
+  every i in 1..sources.size {
+    (a, b) = (sources[i - 1], sources[i])
+    (a.grid, a.row, a.column) < (b.grid, b.row, b.column)
   }
 }

@@ -21,6 +21,7 @@ pub type Strip {
 }
 
 pub fn cut(frame: Frame, tiles: [Tile]) -> List<Strip> {
+  claim result.size == frame.y.count.ceil_div(rows_per_strip)
   claim every i, strip in result {
     strip.frame == frame
       and strip.rows.start == i * rows_per_strip
