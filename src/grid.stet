@@ -40,6 +40,7 @@ fn CellAxis.new(start: Int, cell_size: Int, count: Int) -> CellAxis {
 
 spec fn CellAxis.is_line_of(self, start: Int, cell_size: Int, count: Int) -> Bool {
   count > 0
+    and cell_size * count <= Int.max_value()
     and @cell_size == cell_size
     and @ground.start == start
     and @ground.end == start + cell_size * count

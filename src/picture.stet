@@ -14,6 +14,7 @@ pub type Picture {
   pub readonly rows: Int,
   pub readonly heights: List<F32>,
 }
+  claim @heights.size == @columns * @rows
 
 internal fn Picture.new(columns: Int, rows: Int, take heights: List<F32>) -> Picture {
   require heights.size == columns * rows
@@ -23,6 +24,7 @@ internal fn Picture.new(columns: Int, rows: Int, take heights: List<F32>) -> Pic
 
 pub fn Picture.at(self, column: Int, row: Int) -> Pixel {
   require 0 <= column < @columns, 0 <= row < @rows
+  claim never panics
 
   pixel_of(@heights[row * @columns + column])
 }

@@ -26,6 +26,7 @@ pub type Scene { pub readonly grids: List<Grid>, tiles: List<Tile> }
 // The grids can come in any order, and needn't line up or lie inside each other.
 pub fn Scene.new(take grids: List<Grid>) -> Scene {
   claim identical(result.grids, old grids)
+  claim never panics
 
   // The tiles depend only on the grids' layouts.
   claim result.tiles == divide_ground(footprints_of(old grids))
@@ -92,8 +93,10 @@ pub fn Scene.paint(self, view: Viewport, mode: Mode) -> Picture fails ViewportEr
 
   var heights = List.filled(view.columns * view.rows, uncovered_mark)
   heights.parallel_chunks(strip_size, (start, edit pixels) => {
-    // The strips before this one are finished, and the rest are untouched.
+    // This strip and the later ones are untouched.
     invariant every at in start..heights.size { identical(heights[at], uncovered_mark) }
+
+    // The earlier ones are finished.
     invariant every at in 0..min(start, heights.size) {
       is_finished(heights[at], self, frame, mode, at)
     }

@@ -23,7 +23,12 @@ pub fn Walk.new() -> Walk { Walk {} }
 // Finds the reach of each of the `wanted` pixels that shows some of the `owned` part of the cells.
 pub fn Walk.step(edit self, cells: CellAxis, owned: Span, axis: PixelAxis, wanted: Span) {
   require cells.ground.start <= owned.start, owned.end <= cells.ground.end
+  proved require cells.ground.end - cells.ground.start <= Int.max_value()
+  proved require (cells.ground.end - cells.ground.start) % cells.cell_size == 0
   claim @is_over(cells, owned, axis, wanted)
+
+  // No number overflows, however large the cells, the viewport or the distance between them.
+  claim never panics
 
   pixels = axis.pixels_over(owned).overlap(wanted)
   pixel_ticks = axis.pixel_ticks()
@@ -38,21 +43,25 @@ pub fn Walk.step(edit self, cells: CellAxis, owned: Span, axis: PixelAxis, wante
 
   visible = axis.ground.overlap(owned)
   stop = axis.ticks_to(visible.end)
+  prove 0 <= pixels.start * pixel_ticks < stop
   var at = max(axis.ticks_to(visible.start), pixels.start * pixel_ticks)
+  prove visible.start <= axis.ground.start + at / axis.count < visible.end
   var cell = (axis.ground.start + at / axis.count - cells.ground.start) / cells.cell_size
+  spec count = (cells.ground.end - cells.ground.start) / cells.cell_size
   cell_end = cells.ground.start + (cell + 1) * cells.cell_size
   var left_of_cell = axis.ticks_to(min(cell_end, visible.end)) - at
-
-  prove axis.ground.start + at / axis.count < visible.end
 
   for pixel in pixels.start..pixels.end {
     invariant @reaches.size == pixel - pixels.start
 
+    // The walk is where this pixel's owned part starts, with `left_of_cell` to go in its cell.
     invariant at
       == min(stop, max((visible.start - axis.ground.start) * axis.count, pixel * pixel_ticks))
     invariant left_of_cell >= 0 and edge(cells, axis, cell) <= at
     invariant min(at + left_of_cell, stop) == min(edge(cells, axis, cell + 1), stop)
+    invariant 0 <= cell < count
 
+    prove (pixel + 1) * pixel_ticks <= axis.count * pixel_ticks
     if left_of_cell == 0 { (cell, left_of_cell) = (cell + 1, cell_ticks) }
 
     needed = min((pixel + 1) * pixel_ticks, stop) - at
@@ -67,11 +76,11 @@ pub fn Walk.step(edit self, cells: CellAxis, owned: Span, axis: PixelAxis, wante
     } else {
       whole_cells = (needed - left_of_cell - 1) / cell_ticks
       tail = needed - left_of_cell - whole_cells * cell_ticks
+      prove edge(cells, axis, cell + whole_cells + 1) < stop
+      prove cell + whole_cells + 1 < count
       last = cell + whole_cells + 1
-      prove 0 < tail <= cell_ticks and whole_cells >= 0
       prove whole_cells == 0 or cell_ticks == cells.cell_size * axis.count
       prove edge(cells, axis, last) == at - tail
-      prove at <= edge(cells, axis, last + 1)
       proof run_from_edges(cells, owned, axis, pixel, cell, last)
       @reaches.push(Reach { first: cell, last, head: left_of_cell, tail })
       (cell, left_of_cell) = (last, cell_ticks - tail)

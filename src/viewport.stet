@@ -22,7 +22,10 @@ ViewportError is Shown {
 // A pixel's edge needn't fall on a whole unit of ground, so positions are measured in *ticks* from
 // the viewport's edge. A unit has as many ticks as there are pixels, and a pixel has as many as
 // there are units. Every edge of a cell or a pixel is then a whole number, and nothing is rounded.
-pub data PixelAxis { ground: Span, count: Int } where count > 0 and ground.start < ground.end
+pub data PixelAxis { ground: Span, count: Int }
+  where count > 0
+    and ground.start < ground.end
+    and i128(ground.end) - ground.start <= Int.max_value() / count
 
 fn PixelAxis.new(start: Int, size: Int, count: Int) -> PixelAxis {
   if size < 1 or count < 1 { fail ViewportError.not_positive }

@@ -120,6 +120,4 @@ proof fn shared_unit_has_ticks(
 ) {
   require 0 <= pixel < axis.count, is_shared(cells, owned, axis, pixel, cell, at)
   claim ticks_under(cells, owned, axis, pixel, cell) > 0
-
-  prove axis.ground.start <= at < axis.ground.end
 }
