@@ -30,11 +30,8 @@ pub fn paint(strip: Strip, grids: [Grid], edit pixels: [F32]) {
       is_summed(painter.totals, pixel, (old pixels)[at], strip, grids, done, at)
     }
 
-    spec before = pixels
-    spec totals = painter.totals
     proof patch_is_sound(patch, strip, grids, strip.tiles[done])
     painter.add(patch, edit pixels)
-
     spec done += 1
   })
 

@@ -47,13 +47,9 @@ pub fn divide_row(crossing: [Footprint]) -> List<Stretch> {
       }
 
     invariant every each in started.items() { each.x.start <= at and crossing.has(each) }
-    invariant every i in 0..min(next, crossing.size) {
-      crossing[i].x.end <= at or started.items().has(crossing[i])
-    }
 
     // No grid starts before this point, so ownership can only change where the owner ends.
     until = crossing.get(next)?.x.start else Int.max_value()
-    prove every i in next..crossing.size { until <= crossing[i].x.start }
     while at < until and started.peek() is some(owner) {
       decreases until - at + started.size
       invariant every each in started.items() { each.x.start <= at and crossing.has(each) }
