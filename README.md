@@ -72,17 +72,41 @@ A cell or a pixel takes 4 bytes, and painting never reads a cell that's hidden o
 times the number that cross one row.
 
 ## What's proved, and what's tested
-Proved, for every call that returns:
-- `Grid.new` accepts exactly the valid grids. It stores each wet height unchanged, and stores each
-  dry cell as having no height.
-- When a row is divided among the grids that cross it, every covered point goes to exactly one
-  stretch, and that stretch belongs to the finest grid over it.
-- The pixels picked for a span of ground are exactly those that overlap it.
+A cell *contributes* to a pixel if it has some ground under it that no finer grid covers.
+src/rules.stet says that exactly, in terms of your layouts and viewport, and is the file to read
+first. The lemmas are in src/proofs.
 
-Only tested: finding the grids that cross each row, joining rows into rectangles, the stepping, the
-painting in both modes, and `sources`. So the rules about finished pictures are tested, and not
-proved. On random scenes, every pixel and its sources are compared with a plain model that does use
-a giant fine grid. Peaks have to match exactly, and averages to within one F32 rounding. Other
-tests go to the ends of the 64-bit range, and check pixels of the full-size scenes above.
+Proved, for any grids and viewport, and for every call that returns:
+- **Grids and viewports.** Exactly the valid ones are accepted. A wet height is stored unchanged, and
+  a dry cell has no height, whatever you gave for it.
+- **Ownership.** `scene.stretches` gives every covered point to exactly one stretch, which belongs to
+  the finest grid over it.
+- **Peaks.** `picture.at` is exactly the greatest wet height among the cells that contribute to that
+  pixel. It's `:dry` if all of them are dry, and `:uncovered` if there are none.
+- **Averages.** Each pixel matches the formula in src/mean.stet bit for bit. That weighs each wet cell
+  by the area that it owns, and adds nothing for a dry one. Changing the height or the dry flag of a
+  cell that doesn't contribute never changes the pixel. With no wet cell to contribute, the pixel is
+  `:dry` or `:uncovered`, as a peak would be.
+- **Sources.** The list has each cell that contributes, once, in order and with its own height, and
+  has no other.
 
-Indexes and integer arithmetic that the compiler can't prove safe are checked at run time.
+It's also proved that `Scene.new`, and the stepping through cells and pixels, never overflow or
+panic, unless memory runs out. The proofs take it from Stet that a parallel loop gives a plain loop's
+result.
+
+Only tested:
+- **Rounding in averages.** No proof says how near the formula comes to the true mean, or that it's
+  always a finite height where there's water. With heights up to 20, tests find it within one F32
+  rounding, and never outside the heights under the pixel. Heights at F32's limits are tested only
+  as level water.
+- **A source's `share`,** which error a refused call gives, and that a stretch is as long as it can be.
+- **That a pixel or a cell out of range panics.** That's checked at run time, on every call.
+- **That the rest of `Grid.new`, `paint` and `sources` doesn't panic on valid input.** Indexes and
+  integer arithmetic that the compiler can't prove safe are checked at run time.
+- **That a tiny grid doesn't cost a giant one,** by painting a cell of 1 unit inside one of 2^60. The
+  times above are measured, and no test limits them.
+
+The tests compare peaks, averages and sources with a plain model that shares no code with the
+package. They check every pixel of random scenes, including crowded ones, long ones and ones with
+cells up to 2^57 units wide, and of scenes where 300 grids cross one row. test/full_size.stet checks
+about 100 pixels of each full-size picture against the same model.
