@@ -65,6 +65,8 @@ pub fn divide_row(crossing: [Footprint]) -> List<Stretch> {
         started.pop(outranks)
       } else {
         end = min(owner.x.end, until)
+
+        // The heap has every grid that's over this ground, and the owner outranks them all.
         prove every x in at..end { is_finest(owner.grid, x, crossing) }
         add_stretch(edit stretches, Stretch { grid: owner.grid, x: Span { start: at, end } })
         at = end
