@@ -1,5 +1,5 @@
 import random
-import wavegrids { Source, Viewport }
+import wavegrids { Grid, Layout, Scene, Source, Viewport }
 import ./checks { expect_sources }
 import ./model
 import ./samples { any_grids, any_view, harbor, scene_of }
@@ -12,6 +12,14 @@ test "a cell that's cut into pieces is listed once, with what's left of it" {
     Source { grid: 1, column: 0, row: 0, height: 8.0, share: 0.125 },
     Source { grid: 1, column: 1, row: 0, height: none, share: 0.125 },
   ]
+}
+
+test "a cell that fills a pixel has a share of exactly 1, whatever lies beside it" {
+  sea = Layout { x: 0, y: 0, cell_width: 100, cell_height: 100, columns: 2, rows: 1 }
+  bay = Layout { x: 120, y: 33, cell_width: 56, cell_height: 56, columns: 1, rows: 1 }
+  scene = Scene.new([Grid.new(sea, [1.0, 2.0], [false; 2]), Grid.new(bay, [3.0], [false])])
+  open_sea = Viewport { x: 0, y: 0, width: 100, height: 100, columns: 1, rows: 1 }
+  expect scene.sources(open_sea, 0, 0).map(source => source.share) == [1.0]
 }
 
 test "a cell that only touches a pixel isn't listed" {
