@@ -113,7 +113,7 @@ fn check_view(edit rng: random.Rng, grids: [RawGrid], scene: Scene, view: Viewpo
 fn is_same(source: Source, expected: model.Part) -> Bool {
   Cell { grid: source.grid, row: source.row, column: source.column } == expected.cell
     and source.height == expected.height
-    and (source.share - expected.share).abs() <= expected.share * 1e-14
+    and source.share == expected.share
 }
 
 fn try_scene(edit rng: random.Rng, name: Str, raw_grids: [RawGrid], views: [(Str, Viewport)]) {

@@ -23,7 +23,8 @@ pub fn expect_sources(sources: [Source], parts: [Part]) {
   for i, source in sources {
     expect Cell { grid: source.grid, row: source.row, column: source.column } == parts[i].cell
     expect source.height == parts[i].height
-    expect (source.share - parts[i].share).abs() < 1e-14
+    expect source.share == parts[i].share
+    expect 0.0 < source.share <= 1.0
   }
 }
 

@@ -1,7 +1,7 @@
 import random
 import wavegrids { Grid, Layout, Scene, Source, Viewport }
 import ./checks { expect_sources }
-import ./model
+import ./model { RawGrid }
 import ./samples { any_grids, any_view, harbor, scene_of }
 
 const view = Viewport { x: 0, y: 0, width: 12, height: 8, columns: 3, rows: 2 }
@@ -39,6 +39,24 @@ test "a pixel's sources are the finest cells under it" (seed: u64) {
   for row in 0..shown.rows {
     for column in 0..shown.columns {
       expect_sources(scene.sources(shown, column, row), model.parts_of(grids, shown, column, row))
+    }
+  }
+}
+
+test "grids outside the viewport change nothing about a pixel's sources" (seed: u64) {
+  var rng = random.new(seed)
+  grids = any_grids(edit rng)
+  shown = any_view(edit rng)
+
+  // These lie just past the viewport's side, where they cut up the grids that reach into it.
+  beside = any_grids(edit rng).map(raw => {
+    RawGrid { ..raw, layout: Layout { ..raw.layout, x: shown.x + shown.width } }
+  })
+
+  (alone, crowded) = (scene_of(grids), scene_of(grids + beside))
+  for row in 0..shown.rows {
+    for column in 0..shown.columns {
+      expect crowded.sources(shown, column, row) == alone.sources(shown, column, row)
     }
   }
 }
