@@ -1,5 +1,5 @@
 // The terms that the claims about scenes and pictures use. They're written from the spec, in what
-// the caller gave, and know nothing of tiles, strips or walks. None of this is ever run.
+// the caller gave, and know nothing of tiles, strips or walks. No function here is run.
 //
 // A point (x, y) stands for the unit square of ground that has its corner there.
 

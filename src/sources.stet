@@ -11,6 +11,9 @@ pub data Source {
   share: F64,    // The fraction of the pixel's area that the cell owns.
 }
 
+// Some of a cell's ground under a pixel. Its area is in whole ticks, so pieces add up exactly.
+data Piece { cell: Cell, area: i128 }
+
 // Lists each cell under a pixel once, wet or dry, in order of grid, then row, then column.
 pub fn Scene.sources(self, view: Viewport, column: Int, row: Int) -> List<Source>
     fails ViewportError {
@@ -43,46 +46,48 @@ pub fn Scene.sources(self, view: Viewport, column: Int, row: Int) -> List<Source
     under_is_contributing(@grids, @tiles, cell, place, spot)
   }
 
-  merged(pieces)
+  pixel_area = i128(frame.x.pixel_ticks()) * frame.y.pixel_ticks()
+  merged(pieces).map(piece => piece.source(@grids, pixel_area))
 }
 
 // A finer grid that covers part of a cell can leave the rest of it in several tiles.
-fn merged(take pieces: List<Source>) -> List<Source> {
-  claim every source in result { has_like(old pieces, source) }
-  claim every piece in old pieces { lists(result, cell_of(piece)) }
-  claim are_in_cell_order(result)
+fn merged(take pieces: List<Piece>) -> List<Piece> {
+  claim every whole in result { include(old pieces, whole.cell) }
+  claim every piece in old pieces { include(result, piece.cell) }
+  claim every i in 1..result.size { comes_before(result[i - 1].cell, result[i].cell) }
 
-  pieces.sort_by(piece => piece.cell())
+  pieces.sort_by(piece => (piece.cell.grid, piece.cell.row, piece.cell.column))
 
-  var sources = List<Source>()
+  var wholes = List<Piece>()
   for done, piece in pieces {
-    invariant every i in 0..done { lists(sources, cell_of(pieces[i])) }
-    invariant if sources.last() is some(last) {
-      done > 0 and last.cell() == pieces[done - 1].cell()
-    }
+    invariant every i in 0..done { include(wholes, pieces[i].cell) }
+    invariant if wholes.last() is some(last) { done > 0 and last.cell == pieces[done - 1].cell }
 
-    if edit sources.last() is some(last) and last.cell() == piece.cell() {
-      last.share += piece.share
+    if edit wholes.last() is some(last) and last.cell == piece.cell {
+      last.area += piece.area
     } else {
-      sources.push(piece)
+      wholes.push(piece)
     }
   }
 
-  sources
+  wholes
 }
 
-fn Source.cell(self) -> (Size, Int, Int) { (@grid, @row, @column) }
+fn Piece.source(self, grids: [Grid], pixel_area: i128) -> Source {
+  Cell { grid, column, row } = @cell
+  height = grids[grid].height_at(column, row)
+  Source { grid, column, row, height, share: F64(@area) / F64(pixel_area) }
+}
 
-fn pieces_under(scene: Scene, frame: Frame, pixel_column: Int, pixel_row: Int) -> List<Source> {
+fn pieces_under(scene: Scene, frame: Frame, pixel_column: Int, pixel_row: Int) -> List<Piece> {
   require 0 <= pixel_column < frame.x.count, 0 <= pixel_row < frame.y.count
   spec place = Place { frame, column: pixel_column, row: pixel_row }
-  claim are_under(result, scene, place)
+  claim every piece in result { is_under_any(scene.grids, scene.tiles, piece.cell, place) }
   claim every cell: Cell {
-    if is_under_any(scene.grids, scene.tiles, cell, place) { lists(result, cell) }
+    if is_under_any(scene.grids, scene.tiles, cell, place) { include(result, cell) }
   }
 
-  pixel_area = F64(frame.x.pixel_ticks()) * F64(frame.y.pixel_ticks())
-  var pieces = List<Source>(), across = Walk.new(), down = Walk.new()
+  var pieces = List<Piece>(), across = Walk.new(), down = Walk.new()
   just_column = Span { start: pixel_column, end: pixel_column + 1 }
   just_row = Span { start: pixel_row, end: pixel_row + 1 }
 
@@ -98,19 +103,18 @@ fn pieces_under(scene: Scene, frame: Frame, pixel_column: Int, pixel_row: Int) -
 
     spec before = pieces
     for row in rows.first..rows.last + 1 {
-      row_ticks = F64(rows.ticks_of(row, down.cell_ticks))
+      row_ticks = i128(rows.ticks_of(row, down.cell_ticks))
       for column in columns.first..columns.last + 1 {
         invariant every cell: Cell {
-          if lists(before, cell)
+          if include(before, cell)
               or (is_under(scene.grids, tile, cell, place)
                 and (cell.row, cell.column) < (row, column)) {
-            lists(pieces, cell)
+            include(pieces, cell)
           }
         }
 
-        share = row_ticks * F64(columns.ticks_of(column, across.cell_ticks)) / pixel_area
-        height = grid.height_at(column, row)
-        pieces.push(Source { grid: tile.grid, column, row, height, share })
+        area = row_ticks * columns.ticks_of(column, across.cell_ticks)
+        pieces.push(Piece { cell: Cell { grid: tile.grid, column, row }, area })
       }
     }
   }
@@ -126,22 +130,14 @@ spec fn lists(sources: [Source], cell: Cell) -> Bool {
   any source in sources { cell_of(source) == cell }
 }
 
-spec fn has_like(pieces: [Source], source: Source) -> Bool {
-  any piece in pieces {
-    cell_of(piece) == cell_of(source) and identical(piece.height, source.height)
-  }
+spec fn include(pieces: [Piece], cell: Cell) -> Bool {
+  any piece in pieces { piece.cell == cell }
 }
 
-spec fn are_under(pieces: [Source], scene: Scene, place: Place) -> Bool {
-  every piece in pieces {
-    is_under_any(scene.grids, scene.tiles, cell_of(piece), place)
-      and identical(piece.height, water_in(scene.grids, cell_of(piece)))
-  }
+spec fn comes_before(a: Cell, b: Cell) -> Bool {
+  (a.grid, a.row, a.column) < (b.grid, b.row, b.column)
 }
 
 spec fn are_in_cell_order(sources: [Source]) -> Bool {
-  every i in 1..sources.size {
-    (a, b) = (sources[i - 1], sources[i])
-    (a.grid, a.row, a.column) < (b.grid, b.row, b.column)
-  }
+  every i in 1..sources.size { comes_before(cell_of(sources[i - 1]), cell_of(sources[i])) }
 }
