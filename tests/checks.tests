@@ -10,12 +10,13 @@ pub fn expect_mean(pixel: Pixel, parts: [Part]) {
     return
   }
 
-  // That's one rounding to 32 bits, and the error of 64-bit sums of heights up to 20.
   :water(height) = pixel else panic("the pixel should be water")
-  expect (F64(height) - mean).abs() <= mean.abs() * 6e-8 + 1e-12
-
   wet = parts.filter_map(each => each.height)
   expect wet.any(low => low <= height) and wet.any(high => height <= high)
+
+  // That's one rounding to 32 bits, even among the tiniest F32s, and the error of 64-bit sums.
+  rounding = max(mean.abs() * 6e-8, 7.1e-46)
+  expect wet.any(large => (F64(height) - mean).abs() <= rounding + F64(large.abs()) * 5e-14)
 }
 
 pub fn expect_sources(sources: [Source], parts: [Part]) {

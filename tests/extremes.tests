@@ -1,4 +1,5 @@
-// Sizes and positions that are too large for the model to visit every unit of ground.
+// Sizes and positions that are too large for the model to visit every unit of ground, and heights
+// that no sea has.
 
 import random
 import wavegrids { Layout, Mode, Scene, Viewport }
@@ -109,4 +110,23 @@ test "huge cells and pixels needn't share a unit, or be near each other in size"
   }
 
   expect_pictures(grids, view, (column, row) => model.parts_of_large(grids, view, column, row))
+}
+
+// Most are near 2^exponent, so that they matter to each other's sums.
+fn any_height(edit rng: random.Rng, exponent: Int) -> F32 {
+  limits: [F32; 4] = [F32.max_value(), F32.min_value(), 1e-45, 0.0]
+  if rng.below(20) == 0 { return limits[rng.below(4)] }
+  F32((2.0 * rng.float() - 1.0) * 2.0.powi(exponent))
+}
+
+test "heights can be of any size and sign that an F32 holds" (seed: u64) {
+  var rng = random.new(seed)
+  var grids = any_grids(edit rng)
+  exponent = each(-145, rng.below(272) - 145, 127)
+  for edit raw in grids {
+    for edit height in raw.heights { height = any_height(edit rng, exponent) }
+  }
+
+  view = any_view(edit rng)
+  expect_pictures(grids, view, (column, row) => model.parts_of(grids, view, column, row))
 }
