@@ -5,6 +5,8 @@
 - **Which cells contribute to a pixel?** Every cell that owns some of the ground under it, however little, and not only those under its center. So a narrow crest can't vanish from a peak picture. A cell that only touches the pixel's edge doesn't contribute.
 - **What is the average where a pixel is partly dry, or mixes grids?** Each wet cell is weighted by the area that it owns under the pixel. One wet cell among many dry ones makes the pixel water.
 - **Is a picture heights or colors?** Heights. The caller chooses the colors.
+- **How many grids must a scene handle?** The spec gives no number. The package is built for up to some thousands, and for tracing a few pixels at a time. Tens of thousands of unaligned grids across one row make `Scene.new` take seconds, and tracing every pixel of such a scene takes minutes (README.md, Speed). The alternative is a sweep that redoes only the part of a row that changed, and an index of the tiles.
+- **How exact must an average be?** The spec asks exactness only of peaks. Averages use 64-bit sums, so heights far beyond any sea's can cancel and lose small ones. The alternative is exact sums, which would be slower.
 
 ## Rules that must always hold
 1. I never see a coarse cell where a finer grid covers the same ground, even if the finer grid is dry there.

@@ -50,8 +50,9 @@ Asking for a pixel or a cell that's out of range panics, as an index does.
 
 ## Positions
 - Positions and sizes are whole numbers, in a unit that you choose, such as a millimeter or your
-  finest cell. A tiny unit costs nothing. The only limit is that far edges, a grid's size, and a
-  viewport's size times its pixels must fit in 64 bits, or the call fails with `:too_large`.
+  finest cell. A tiny unit costs nothing. Far edges, a grid's width and height, and a viewport's
+  `width * columns`, `height * rows` and `columns * rows` must each fit in an Int, or the call fails
+  with `:too_large`. A picture that doesn't fit in memory isn't refused, and runs out of it.
 - Row 0 has the least y, in grids and pictures alike. If your y points north and your screen starts
   at the top, draw the last row first.
 - The grid with the smaller cell area is finer, and the later one wins a tie. Where a finer grid
@@ -68,8 +69,12 @@ test/full_size.stet measures these. They're from four cores of a Xeon server.
 | 10,001 scattered grids, 40 million cells | 50 ms | 25 / 35 ms | 65 / 90 ms |
 
 A cell or a pixel takes 4 bytes, and painting never reads a cell that's hidden or out of view.
-`Grid.new` takes about 1.3 ns a cell. `Scene.new` takes time in proportion to the number of grids
-times the number that cross one row.
+`Grid.new` takes about 1.3 ns a cell. Two things get slow with very many grids:
+- `Scene.new` takes time in proportion to the number of grids times the number that cross one row.
+  20,000 small grids along an east-west coast, each at a slightly different y, took 11 s. They took
+  under 0.1 s with their edges on a shared lattice, or along a north-south coast.
+- Each call of `sources` or `stretches` looks through the whole scene. `sources` took 0.3 ms among
+  10,000 grids and 12 ms among 100,000, so it suits a few pixels, and not a whole picture.
 
 ## What's proved, and what's tested
 A cell *contributes* to a pixel if it has some ground under it that no finer grid covers.
@@ -95,11 +100,14 @@ panic, unless memory runs out. The proofs take it from Stet that a parallel loop
 result.
 
 Only tested:
-- **Rounding in averages.** No proof says how near the formula comes to the true mean, or that it's
-  always a finite height where there's water. With heights up to 20, tests find it within one F32
-  rounding, and never outside the heights under the pixel. Heights at F32's limits are tested only
-  as level water.
-- **A source's `share`,** which error a refused call gives, and that a stretch is as long as it can be.
+- **That an average shows water wherever a wet cell contributes, and is near the true mean.** With
+  heights of every size, tests find it among the heights under the pixel, and within one F32 rounding
+  plus 5e-14 of the largest of them. So huge heights that cancel lose small ones: 1e20, 3 and -1e20
+  average to 0. The error grows with the cells under a pixel: with a billion rows of them, level
+  water can be off in its last bit.
+- **That a source's `share` is its fraction of the pixel,** which is above 0, at most 1, and exactly 1
+  for a cell that fills it.
+- **Which error a refused call gives,** and that a stretch is as long as it can be.
 - **That a pixel or a cell out of range panics.** That's checked at run time, on every call.
 - **That the rest of `Grid.new`, `paint` and `sources` doesn't panic on valid input.** Indexes and
   integer arithmetic that the compiler can't prove safe are checked at run time.
