@@ -1,12 +1,7 @@
 # Notes
 
 ## Open questions about the spec
-- **What does "finer" mean for cells that aren't square, or are the same size?** The grid whose cells have the smaller area is finer. Of two with the same area, the later in the list wins.
-- **Which cells contribute to a pixel?** Every cell that owns some of the ground under it, however little, and not only those under its center. So a narrow crest can't vanish from a peak picture. A cell that only touches the pixel's edge doesn't contribute.
-- **What is the average where a pixel is partly dry, or mixes grids?** Each wet cell is weighted by the area that it owns under the pixel. One wet cell among many dry ones makes the pixel water.
-- **Is a picture heights or colors?** Heights. The caller chooses the colors.
-- **How many grids must a scene handle?** The spec gives no number. The package is built for up to some thousands, and for tracing a few pixels at a time. Tens of thousands of unaligned grids across one row make `Scene.new` take seconds, and tracing every pixel of such a scene takes minutes (README.md, Speed). The alternative is a sweep that redoes only the part of a row that changed, and an index of the tiles.
-- **How exact must an average be?** The spec asks exactness only of peaks. Averages use 64-bit sums, so heights far beyond any sea's can cancel and lose small ones. The alternative is exact sums, which would be slower.
+None.
 
 ## Rules that must always hold
 1. I never see a coarse cell where a finer grid covers the same ground, even if the finer grid is dry there.
@@ -15,8 +10,23 @@
 4. In average mode, a pixel is the mean height of the water under it, with no ground left out or counted twice.
 5. The cells that are listed for a pixel are just the ones that produced it.
 6. A tiny harbor grid inside an ocean doesn't cost me the memory or time of an ocean at the harbor's fineness.
+7. A trough picture and a summary come exactly from the cells that contribute in each frame. Dry land and hidden coarse cells never give a height or an arrival.
+8. The same frames give the same summary, in whatever order I add them, however often I repeat one, and however I split and combine them.
+9. A summary keeps no frame's cells, so thousands of frames need about the memory of one.
 
 ## Other rules
 - A grid with no cells is refused, and a scene with no grids paints every pixel as uncovered.
 - Ground that no grid covers is left out of an average, as dry ground is.
 - The ground is flat and doesn't wrap. A grid that crosses the date line has to be given at the x where it should appear.
+- A cell that only touches a pixel's edge doesn't contribute to it. One wet cell among many dry ones makes the pixel water.
+- A picture holds heights, and the caller chooses the colors.
+- A scene is meant for up to some thousands of grids, and an average is only as exact as 64-bit sums. The owner accepts both limits.
+- In trough mode, a pixel is exactly the least wet height among the cells that contribute to it. It's dry or uncovered just where a peak picture is.
+- A summary has a viewport and a calm band. A bad viewport is refused as painting refuses it, and a band is refused if an end isn't finite or low is above high.
+- A frame is a scene and any 64-bit time. Each is judged by its own grids, so a coarse cell counts even if another frame has a finer grid there.
+- A pixel's highest and lowest are the greatest and least wet heights in any frame, each with the earliest time it was reached. Zero and minus zero are equal, and a summary gives both as zero.
+- Arrival is the earliest time when a wet contributing cell was strictly outside the band.
+- Flooding is the earliest time when the pixel was water, but only if it was dry at a strictly earlier time. Uncovered isn't dry.
+- A pixel that was never water has no heights or times. It's dry if any frame covered it, and otherwise uncovered.
+- Combining summaries whose viewports or bands differ is refused, and neither changes.
+- Adding a frame uses all cores, and takes no longer than a few paintings of it.
