@@ -39,7 +39,7 @@ For a fuller start, demo/main.stet colors a tsunami nearing a harbor, and saves 
 |-|-|
 | `Grid.new(layout, heights, dry)` | Takes F32 heights and dry flags, row by row. A dry cell's height can be anything, even NaN. It fails if a size isn't positive, a list has the wrong length, or a wet height isn't finite. |
 | `Scene.new(grids)` | Works out who owns the ground, once for any number of pictures. The grids can come in any order, and needn't line up or lie inside each other. |
-| `scene.paint(view, mode)` | Paints `:average` or `:peak` heights, on all cores. It fails if a size of the viewport isn't positive. |
+| `scene.paint(view, mode)` | Paints `:average`, `:peak` (greatest) or `:trough` (least) heights, on all cores. It fails if a size of the viewport isn't positive. |
 | `picture.at(column, row)` | Returns `:water(height)`, `:dry` if no cell there is wet, or `:uncovered` if there are no cells. |
 | `picture.heights` | All the pixels, row by row, with minus infinity for dry and NaN for uncovered. |
 | `scene.sources(view, column, row)` | Lists the cells under a pixel, each with its height (none if it's dry) and its share of the pixel's area. A grid is named by its position in `scene.grids`. |

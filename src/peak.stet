@@ -1,5 +1,7 @@
 // Paints the greatest wet height under each pixel. Heights are only compared and copied, so the
 // result is exact. Dry cells need no test, since their mark is below all water.
+//
+// A trough is the peak of the same water turned upside down, so this paints those too.
 
 part proofs/peak
 
@@ -11,11 +13,21 @@ import ./stepping { Reach }
 import ./strips { Patch, Strip, cells_in_patch, patch_is_sound }
 import ./tiles { Tile }
 
+// Peaks point up, and troughs point down.
+pub type Direction = up | down
+
+// Turning a height twice gives it back exactly. The marks for dry and uncovered stay as they are.
+pub inline fn Direction.turn(self, height: F32) -> F32 {
+  if self is :down and height.is_finite() { -height } else { height }
+}
+
 // Every pixel has to start as uncovered.
-pub fn paint(strip: Strip, grids: [Grid], edit pixels: [F32]) {
+pub fn paint(strip: Strip, grids: [Grid], direction: Direction, edit pixels: [F32]) {
   proved require pixels.size <= (strip.rows.end - strip.rows.start) * strip.frame.x.count
   claim every at, pixel in pixels {
-    if (old pixels)[at].is_nan() { is_peak_of(pixel, grids, strip.tiles, strip.place_of(at)) }
+    if (old pixels)[at].is_nan() {
+      is_peak_of(direction.turn(pixel), direction, grids, strip.tiles, strip.place_of(at))
+    }
   }
 
   var painter = Painter {}
@@ -24,33 +36,43 @@ pub fn paint(strip: Strip, grids: [Grid], edit pixels: [F32]) {
     // Each pixel is the peak of the tiles that are done.
     invariant every at, pixel in pixels {
       if (old pixels)[at].is_nan() {
-        is_peak_of(pixel, grids, strip.tiles[..done], strip.place_of(at))
+        is_peak_of(pixel, direction, grids, strip.tiles[..done], strip.place_of(at))
       }
     }
 
     spec before = pixels
     proof patch_is_sound(patch, strip, grids, strip.tiles[done])
-    painter.add(patch, edit pixels)
+    painter.add(patch, direction, edit pixels)
     prove every at, pixel in pixels {
       if (old pixels)[at].is_nan() {
-        is_peak_of(pixel, grids, strip.tiles[..done + 1], strip.place_of(at))
+        is_peak_of(pixel, direction, grids, strip.tiles[..done + 1], strip.place_of(at))
       }
     } by {
-      one_more_tile(pixel, before[at], patch, strip, grids, done, at)
+      one_more_tile(pixel, before[at], direction, patch, strip, grids, done, at)
     }
 
     spec done += 1
   })
+
+  if direction is :down { turn_over(edit pixels) }
 }
 
-// The pixel holds the greatest of the tiles' cells under it, or is still uncovered if there's none.
-pub spec fn is_peak_of(pixel: F32, grids: [Grid], tiles: [Tile], place: Place) -> Bool {
+// The pixel holds the greatest of the tiles' cells under it, once they're turned. It's still
+// uncovered if there's none.
+pub spec fn is_peak_of(
+  pixel: F32,
+  direction: Direction,
+  grids: [Grid],
+  tiles: [Tile],
+  place: Place,
+) -> Bool {
   opaque
   (every cell: Cell {
-    if is_under_any(grids, tiles, cell, place) { pixel >= stored_in(grids, cell) }
+    if is_under_any(grids, tiles, cell, place) { pixel >= direction.turn(stored_in(grids, cell)) }
   })
     and (pixel.is_nan() or any cell: Cell {
-      is_under_any(grids, tiles, cell, place) and identical(pixel, stored_in(grids, cell))
+      is_under_any(grids, tiles, cell, place)
+        and identical(pixel, direction.turn(stored_in(grids, cell)))
     })
 }
 
@@ -58,40 +80,57 @@ pub spec fn is_peak_of(pixel: F32, grids: [Grid], tiles: [Tile], place: Place) -
 type Painter { by_column: List<F32> = [], by_pixel: List<F32> = [] }
 
 // Cells are combined downward first, where whole rows go through vector instructions.
-simd fn Painter.add(edit self, patch: Patch, edit pixels: [F32]) {
+simd fn Painter.add(edit self, patch: Patch, direction: Direction, edit pixels: [F32]) {
   proved require patch.fits()
   proved require every reach in patch.down.reaches { reach.first <= reach.last }
   proved require every reach in patch.across.reaches { reach.first <= reach.last }
   claim every at, pixel in pixels {
-    is_painted(pixel, (old pixels)[at], patch, at, patch.down.reaches.size)
+    is_painted(pixel, (old pixels)[at], direction, patch, at, patch.down.reaches.size)
   }
 
   columns = patch.columns()
 
   for i, rows in patch.down.reaches {
-    invariant every at, pixel in pixels { is_painted(pixel, (old pixels)[at], patch, at, i) }
-    invariant i == 0 or are_peaks(@by_pixel, patch, patch.down.reaches[i - 1])
+    invariant every at, pixel in pixels {
+      is_painted(pixel, (old pixels)[at], direction, patch, at, i)
+    }
+
+    invariant i == 0 or are_peaks(@by_pixel, direction, patch, patch.down.reaches[i - 1])
 
     if not patch.repeats_row(i) {
-      combine_down(patch.grid, rows, columns, edit @by_column)
+      combine_down(patch.grid, direction, rows, columns, edit @by_column)
       combine_across(@by_column, columns.start, patch.across.reaches, edit @by_pixel)
     }
 
     place = patch.pixels_in_row(i)
-    raise(edit pixels[place.start..place.end], @by_pixel)
+    raise(edit pixels[place.start..place.end], @by_pixel, :up)
   }
 }
 
-inline fn combine_down(grid: Grid, rows: Reach, columns: Span, edit by_column: List<F32>) {
+inline fn combine_down(
+  grid: Grid,
+  direction: Direction,
+  rows: Reach,
+  columns: Span,
+  edit by_column: List<F32>,
+) {
   proved require rows.first <= rows.last
   claim by_column.size == columns.end - columns.start
   claim every i, peak in by_column {
-    is_column_peak(peak, grid, columns.start + i, rows.first, rows.last + 1)
+    is_column_peak(peak, direction, grid, columns.start + i, rows.first, rows.last + 1)
   }
 
   by_column.clear()
   by_column.extend(grid.cells_in(rows.first, columns))
-  for row in rows.first + 1..rows.last + 1 { raise(edit by_column, grid.cells_in(row, columns)) }
+  if direction is :down { turn_over(edit by_column) }
+
+  for row in rows.first + 1..rows.last + 1 {
+    // Choosing here keeps the test out of the loop over the cells.
+    match direction {
+      :up => raise(edit by_column, grid.cells_in(row, columns), :up)
+      :down => raise(edit by_column, grid.cells_in(row, columns), :down)
+    }
+  }
 }
 
 inline fn combine_across(
@@ -125,11 +164,19 @@ inline fn combine_across(
   }
 }
 
-inline fn raise(edit peaks: [F32], heights: [F32]) {
+inline fn raise(edit peaks: [F32], heights: [F32], direction: Direction) {
   require peaks.size == heights.size
-  claim every i, peak in peaks { identical(peak, higher((old peaks)[i], heights[i])) }
+  claim every i, peak in peaks {
+    identical(peak, higher((old peaks)[i], direction.turn(heights[i])))
+  }
 
-  for i in 0..peaks.size { peaks[i] = higher(peaks[i], heights[i]) }
+  for i in 0..peaks.size { peaks[i] = higher(peaks[i], direction.turn(heights[i])) }
+}
+
+inline fn turn_over(edit heights: [F32]) {
+  claim every i, height in heights { identical(height, Direction.down.turn((old heights)[i])) }
+
+  for i in 0..heights.size { heights[i] = Direction.down.turn(heights[i]) }
 }
 
 // An uncovered pixel is NaN, which fails the comparison, so any cell replaces it.

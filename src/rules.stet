@@ -82,3 +82,21 @@ pub spec fn is_peak(pixel: Pixel, grids: [Grid], spot: Spot) -> Bool {
     :uncovered => every cell: Cell { not contributes(grids, cell, spot) }
   }
 }
+
+// The pixel is exactly the least wet height among the cells that contribute to it. With no water,
+// it's what a peak would be.
+pub spec fn is_trough(pixel: Pixel, grids: [Grid], spot: Spot) -> Bool {
+  match pixel {
+    :water(trough) => (any cell: Cell {
+      contributes(grids, cell, spot)
+        and water_in(grids, cell) is some(height)
+        and identical(height, trough)
+    })
+      and every cell: Cell {
+        if contributes(grids, cell, spot) and water_in(grids, cell) is some(height) {
+          height >= trough
+        }
+      }
+    :dry | :uncovered => is_peak(pixel, grids, spot)
+  }
+}

@@ -5,12 +5,12 @@ part laws, sources, proofs/laws, proofs/scene
 import ./average
 import ./grid { Grid, dry_mark }
 import ./mean { Measure, column_sum, columns_sum, is_shown, mean_of, tile_sum, total, waterless }
-import ./peak
+import ./peak { Direction }
 import ./picture { Picture, Pixel, pixel_of, uncovered_mark }
 import ./proofs/under {
   Place, are_tiles_of, is_under, is_under_any, stored_in, under_is_contributing,
 }
-import ./rules { Cell, Spot, contributes, covers, is_peak, owns, water_in }
+import ./rules { Cell, Spot, contributes, covers, is_peak, is_trough, owns, water_in }
 import ./span { Span }
 import ./stepping { Run, Walk, cell_in_run, cells_in_walk, run_is_inside, run_under }
 import ./stretches { Footprint, Stretch, are_in_order, hold }
@@ -61,7 +61,7 @@ pub fn Scene.stretches(self, y: Int) -> List<Stretch> {
   @tiles.filter(tile => tile.y.has(y)).map(tile => tile.stretch()).sorted_by(each => each.x.start)
 }
 
-pub type Mode = average | peak
+pub type Mode = average | peak | trough
 
 // Paints a picture, on all cores. The result doesn't depend on how many there are.
 pub fn Scene.paint(self, view: Viewport, mode: Mode) -> Picture fails ViewportError {
@@ -73,6 +73,15 @@ pub fn Scene.paint(self, view: Viewport, mode: Mode) -> Picture fails ViewportEr
     every row in 0..view.rows {
       every column in 0..view.columns {
         is_peak(result.at(column, row), @grids, Spot { view, column, row })
+      }
+    }
+  }
+
+  // Each pixel is exactly the least.
+  claim if succeeds and mode is :trough {
+    every row in 0..view.rows {
+      every column in 0..view.columns {
+        is_trough(result.at(column, row), @grids, Spot { view, column, row })
       }
     }
   }
@@ -104,7 +113,8 @@ pub fn Scene.paint(self, view: Viewport, mode: Mode) -> Picture fails ViewportEr
     strip = all_strips[start / strip_size]
     match mode {
       :average => average.paint(strip, @grids, edit pixels)
-      :peak => peak.paint(strip, @grids, edit pixels)
+      :peak => peak.paint(strip, @grids, :up, edit pixels)
+      :trough => peak.paint(strip, @grids, :down, edit pixels)
     }
 
     prove every at, pixel in pixels { is_finished(pixel, self, frame, mode, start + at) } by {

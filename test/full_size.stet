@@ -51,10 +51,11 @@ fn centered(size: Int, columns: Int, rows: Int) -> Viewport {
 }
 
 fn agrees(picture: Picture, column: Int, row: Int, sources: [Source], mode: Mode) -> Bool {
-  var peak = F32.min_value(), volume = 0.0, area = 0.0
+  var peak = F32.min_value(), trough = F32.max_value(), volume = 0.0, area = 0.0
   for source in sources {
     height = source.height else continue
     peak = max(peak, height)
+    trough = min(trough, height)
     volume += F64(height) * source.share
     area += source.share
   }
@@ -63,6 +64,7 @@ fn agrees(picture: Picture, column: Int, row: Int, sources: [Source], mode: Mode
     :uncovered => sources.is_empty()
     :dry => not sources.is_empty() and area == 0.0
     :water(height) if mode is :peak => height == peak
+    :water(height) if mode is :trough => height == trough
     :water(height) => (F64(height) - volume / area).abs() < 1e-6
   }
 }
@@ -97,6 +99,7 @@ fn check_view(edit rng: random.Rng, grids: [RawGrid], scene: Scene, view: Viewpo
 
   places.dedup()
   (peaks, averages) = (scene.paint(view, :peak), scene.paint(view, :average))
+  troughs = scene.paint(view, :trough)
 
   for (column, row) in places {
     parts = model.parts_of_large(grids, view, column, row)
@@ -104,6 +107,7 @@ fn check_view(edit rng: random.Rng, grids: [RawGrid], scene: Scene, view: Viewpo
     is_right = sources.size == parts.size
       and (every i, source in sources { is_same(source, parts[i]) })
       and agrees(peaks, column, row, sources, :peak)
+      and agrees(troughs, column, row, sources, :trough)
       and agrees(averages, column, row, sources, :average)
 
     if not is_right { panic("pixel ({column}, {row}) disagrees with the model") }

@@ -29,15 +29,17 @@ pub fn expect_sources(sources: [Source], parts: [Part]) {
   }
 }
 
-// Checks each pixel's peak, average and sources. `parts_of` takes a column and a row.
+// Checks each pixel's peak, trough, average and sources. `parts_of` takes a column and a row.
 pub fn expect_pictures(grids: [RawGrid], view: Viewport, parts_of: fn(Int, Int) -> List<Part>) {
   scene = scene_of(grids)
   (peaks, averages) = (scene.paint(view, :peak), scene.paint(view, :average))
+  troughs = scene.paint(view, :trough)
 
   for row in 0..view.rows {
     for column in 0..view.columns {
       parts = parts_of(column, row)
       expect peaks.at(column, row) == model.peak(parts)
+      expect troughs.at(column, row) == model.trough(parts)
       expect_mean(averages.at(column, row), parts)
       expect_sources(scene.sources(view, column, row), parts)
     }

@@ -133,6 +133,11 @@ pub fn peak(parts: [Part]) -> Pixel {
   :water(parts.filter_map(each => each.height).max_by(height => height) else return :dry)
 }
 
+pub fn trough(parts: [Part]) -> Pixel {
+  if parts.is_empty() { return :uncovered }
+  :water(parts.filter_map(each => each.height).min_by(height => height) else return :dry)
+}
+
 // Returns none if no part is wet.
 pub fn mean(parts: [Part]) -> F64? {
   var volume = 0.0, area = 0.0

@@ -80,6 +80,25 @@ pub fn row_of(x: Int, cell_size: Int, cells: [F32?]) -> Grid {
   Grid.new(layout, cells.map(cell => cell else 0.0), cells.map(cell => cell is none))
 }
 
+// The open sea in two cells, and a harbor of two finer ones that covers half of the second.
+const sea_layout = Layout { x: 0, y: 0, cell_width: 4, cell_height: 4, columns: 2, rows: 1 }
+const harbor_layout = Layout { x: 6, y: 0, cell_width: 2, cell_height: 2, columns: 1, rows: 2 }
+
+// The wide view has a pixel for each cell of the sea, and one beyond. The close one has the harbor.
+pub const wide_view = Viewport { x: 0, y: 0, width: 12, height: 4, columns: 3, rows: 1 }
+pub const close_view = Viewport { x: 6, y: 0, width: 2, height: 4, columns: 1, rows: 2 }
+
+// A cell with no height is dry, and stores -99. With no cells for the harbor, there's only the sea.
+pub fn coast(sea_cells: [F32?], harbor_cells: [F32?] = []) -> Scene {
+  var grids: List<Grid> = [grid_of(sea_layout, sea_cells)]
+  if not harbor_cells.is_empty() { grids.push(grid_of(harbor_layout, harbor_cells)) }
+  Scene.new(grids)
+}
+
+fn grid_of(layout: Layout, cells: [F32?]) -> Grid {
+  Grid.new(layout, cells.map(cell => cell else -99.0), cells.map(cell => cell is none))
+}
+
 pub fn pixels_of(picture: Picture) -> List<Pixel> {
   List.filled_by(picture.heights.size, i => picture.at(i % picture.columns, i / picture.columns))
 }

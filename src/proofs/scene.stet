@@ -8,7 +8,8 @@ spec fn is_finished(pixel: F32, scene: Scene, frame: Frame, mode: Mode, at: Int)
   place = Place { frame, column: at.floor_mod(frame.x.count), row: at.floor_div(frame.x.count) }
   match mode {
     :average => identical(pixel, mean_of(scene.grids, scene.tiles, place))
-    :peak => peak.is_peak_of(pixel, scene.grids, scene.tiles, place)
+    :peak => peak.is_peak_of(pixel, :up, scene.grids, scene.tiles, place)
+    :trough => peak.is_peak_of(Direction.down.turn(pixel), :down, scene.grids, scene.tiles, place)
   }
 }
 
@@ -26,7 +27,14 @@ proof fn strip_finishes(
   require 0 <= at < rows_per_strip * frame.x.count
   require match mode {
     :average => identical(pixel, mean_of(scene.grids, strip.tiles, strip.place_of(at)))
-    :peak => peak.is_peak_of(pixel, scene.grids, strip.tiles, strip.place_of(at))
+    :peak => peak.is_peak_of(pixel, :up, scene.grids, strip.tiles, strip.place_of(at))
+    :trough => peak.is_peak_of(
+      Direction.down.turn(pixel),
+      :down,
+      scene.grids,
+      strip.tiles,
+      strip.place_of(at),
+    )
   }
 
   claim is_finished(pixel, scene, frame, mode, number * rows_per_strip * frame.x.count + at)
@@ -86,27 +94,36 @@ proof fn finished_picture(heights: [F32], scene: Scene, frame: Frame, view: View
         :average =>
           identical(height, mean_of(scene.grids, scene.tiles, Place { frame, column, row }))
         :peak => is_peak(pixel_of(height), scene.grids, Spot { view, column, row })
+        :trough => is_trough(pixel_of(height), scene.grids, Spot { view, column, row })
       }
     }
   } by {
     at = row * view.columns + column
-    if mode is :peak {
-      finished_peak(heights[at], scene, frame, Spot { view, column, row })
+    if mode is not :average {
+      finished_peak(heights[at], scene, frame, mode, Spot { view, column, row })
     }
   }
 }
 
-proof fn finished_peak(height: F32, scene: Scene, frame: Frame, spot: Spot) {
+proof fn finished_peak(height: F32, scene: Scene, frame: Frame, mode: Mode, spot: Spot) {
   require frame.is_of(spot.view),
     0 <= spot.column < spot.view.columns,
     0 <= spot.row < spot.view.rows
-  require is_finished(height, scene, frame, :peak, spot.row * spot.view.columns + spot.column)
-  claim is_peak(pixel_of(height), scene.grids, spot)
+  require is_finished(height, scene, frame, mode, spot.row * spot.view.columns + spot.column)
+  claim if mode is :peak { is_peak(pixel_of(height), scene.grids, spot) }
+  claim if mode is :trough { is_trough(pixel_of(height), scene.grids, spot) }
 
   place = Place { frame, column: spot.column, row: spot.row }
   at = spot.row * spot.view.columns + spot.column
   prove at.floor_div(frame.x.count) == spot.row and at.floor_mod(frame.x.count) == spot.column
-  prove peak.is_peak_of(height, scene.grids, scene.tiles, place)
+  prove if mode is :peak {
+    peak.is_peak_of(height, :up, scene.grids, scene.tiles, place)
+  }
+
+  prove if mode is :trough {
+    peak.is_peak_of(Direction.down.turn(height), :down, scene.grids, scene.tiles, place)
+  }
+
   prove every cell: Cell {
     is_under_any(scene.grids, scene.tiles, cell, place) == contributes(scene.grids, cell, spot)
   } by {
