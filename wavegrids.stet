@@ -1,24 +1,31 @@
 // Draws overlapping simulation grids of different fineness into one picture of water heights,
-// using the finest data available and keeping dry land out of the water's averages.
+// using the finest data available and keeping dry land out of the water's averages. It also sums
+// up a whole run of them as hazard maps.
 
 pub module
 
 import ./src/grid
 import ./src/picture
+import ./src/record
 import ./src/scene
 import ./src/span
 import ./src/stretches
+import ./src/summary
 import ./src/viewport
 
 pub type Grid = grid.Grid
 pub type GridError = grid.GridError
+pub type Hazard = record.Hazard
 pub type Layout = grid.Layout
 pub type Mode = scene.Mode
 pub type Picture = picture.Picture
 pub type Pixel = picture.Pixel
+pub type Reading = record.Reading
 pub type Scene = scene.Scene
 pub type Source = scene.Source
 pub type Span = span.Span
 pub type Stretch = stretches.Stretch
+pub type Summary = summary.Summary
 pub type Viewport = viewport.Viewport
 pub type ViewportError = viewport.ViewportError
+pub type Wave = record.Wave

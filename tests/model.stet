@@ -1,7 +1,7 @@
 // The spec, written slowly and plainly. It looks at one point of ground at a time, and calls none
 // of the package's code. It isn't a .tests file, since test/full_size.stet uses it too.
 
-import wavegrids { Layout, Pixel, Viewport }
+import wavegrids { Hazard, Layout, Pixel, Reading, Viewport, Wave }
 
 // What a caller knows of a grid.
 pub data RawGrid { layout: Layout, heights: List<F32>, dry: List<Bool> }
@@ -148,4 +148,27 @@ pub fn mean(parts: [Part]) -> F64? {
   }
 
   if area > 0.0 { volume / area } else { none }
+}
+
+// The cells under one pixel in one frame.
+pub data Sighting { time: Int, parts: List<Part> }
+
+// Keeps every wet cell of every frame, and searches them for each answer.
+pub fn hazard(sightings: [Sighting]) -> Hazard {
+  var wet = List<Reading>()
+  for sighting in sightings {
+    for each in sighting.parts {
+      if each.height is some(height) { wet.push(Reading { height, time: sighting.time }) }
+    }
+  }
+
+  if sightings.all(sighting => sighting.parts.is_empty()) { return :uncovered }
+  highest = wet.max_by(each => each.height) else return :dry
+  lowest = wet.min_by(each => each.height) else return :dry
+  :water(Wave { highest: first_at(wet, highest.height), lowest: first_at(wet, lowest.height) })
+}
+
+fn first_at(wet: [Reading], height: F32) -> Reading {
+  times = wet.filter(each => each.height == height).map(each => each.time)
+  Reading { height, time: times.min() else panic("some cell has that height") }
 }

@@ -3,7 +3,7 @@
 
 import sim
 import tasks
-import wavegrids { Grid, Layout, Mode, Scene, Viewport }
+import wavegrids { Grid, Layout, Mode, Scene, Summary, Viewport }
 
 // The viewport shows only the middle of the grid, so there are cells beyond each of its edges.
 const layout = Layout { x: -2, y: -2, cell_width: 4, cell_height: 4, columns: 3, rows: 2 }
@@ -39,4 +39,10 @@ test "asking for the sources of a pixel that's out of range panics, even with no
   expect_panics_outside((column, row) => {
     _ = scene.sources(view, column, row) catch _ { [] }
   })
+}
+
+test "a summary's pixel that's out of range panics, even with no frames" {
+  var summary = Summary.new(view)
+  if each(true, false) { summary.add(Scene.new([sea()]), 0) }
+  expect_panics_outside((column, row) => { _ = summary.at(column, row) })
 }

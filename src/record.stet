@@ -1,0 +1,79 @@
+// What a summary keeps for one pixel. One frame makes a record, and two records merge into one, so
+// adding a frame and combining summaries are the same step.
+
+import ./grid { dry_mark }
+import ./picture { uncovered_mark }
+
+// A height, and the earliest time that it was reached.
+pub data Reading { height: F32, time: Int }
+
+// What the water did at one pixel.
+pub data Wave { highest: Reading, lowest: Reading }
+
+// A pixel that was never water is `dry` if any frame covered it, and otherwise `uncovered`.
+pub type Hazard = water(Wave) | dry | uncovered
+
+// Stands for a time that hasn't come. A frame can have this time too, so it's never tested for,
+// and the heights say what has happened.
+const no_time = Int.max_value()
+
+// There's one for every pixel, so it uses a picture's marks, which take less room than optionals.
+// Until there's water, `highest` is the mark for dry or uncovered, and `lowest` is above all water.
+pub type Record {
+  highest: F32 = uncovered_mark,
+  lowest: F32 = F32.infinity(),
+  highest_time: Int = no_time,
+  lowest_time: Int = no_time,
+}
+
+// The record of no frames.
+pub fn Record.new() -> Record { Record {} }
+
+// The record of one frame, from a pixel of its peak picture and of its trough picture.
+pub inline fn Record.of(peak: F32, trough: F32, time: Int) -> Record {
+  if peak.is_nan() { return Record {} }
+  if peak == dry_mark { return Record { highest: dry_mark } }
+
+  Record {
+    highest: unsigned_zero(peak),
+    lowest: unsigned_zero(trough),
+    highest_time: time,
+    lowest_time: time,
+  }
+}
+
+// Zero and minus zero tie, so the sign that was kept would depend on the order of the frames.
+inline fn unsigned_zero(height: F32) -> F32 {
+  if height == 0.0 { 0.0 } else { height }
+}
+
+pub inline fn Record.merge(edit self, other: Record) {
+  if other.highest.is_nan() { return }
+
+  if @highest.is_nan()
+      or other.highest > @highest
+      or (other.highest == @highest and other.highest_time < @highest_time) {
+    (@highest, @highest_time) = (other.highest, other.highest_time)
+  }
+
+  if other.lowest < @lowest or (other.lowest == @lowest and other.lowest_time < @lowest_time) {
+    (@lowest, @lowest_time) = (other.lowest, other.lowest_time)
+  }
+}
+
+pub fn Record.hazard(self) -> Hazard {
+  if @highest.is_nan() { return :uncovered }
+  if @highest == dry_mark { return :dry }
+
+  :water(Wave {
+    highest: Reading { height: @highest, time: @highest_time },
+    lowest: Reading { height: @lowest, time: @lowest_time },
+  })
+}
+
+// These two give heights as a picture holds them, with its marks for dry and uncovered.
+pub fn Record.highest_pixel(self) -> F32 { @highest }
+
+pub fn Record.lowest_pixel(self) -> F32 {
+  if @highest > dry_mark { @lowest } else { @highest }
+}

@@ -1,0 +1,43 @@
+// Sums up the frames of a run, pixel by pixel. A frame here is a scene and a time.
+
+import parallel
+import ./picture { Picture }
+import ./record { Hazard, Record }
+import ./scene { Scene }
+import ./viewport { Frame, Viewport, ViewportError }
+
+// It has one record for each pixel, row by row, and keeps nothing else of a frame.
+pub type Summary { pub readonly view: Viewport, records: List<Record> }
+
+// Starts a summary with no frames.
+pub fn Summary.new(view: Viewport) -> Summary fails ViewportError {
+  _ = Frame.new(view)
+  Summary { view, records: List.filled(view.columns * view.rows, Record.new()) }
+}
+
+// Adds a frame, on all cores. Frames can come in any order, share a time and have any grids.
+pub fn Summary.add(edit self, scene: Scene, time: Int) {
+  (peaks, troughs) = (scene.paint(@view, :peak), scene.paint(@view, :trough)) catch _ {
+    panic("a summary's viewport is valid")
+  }
+
+  @records.parallel_each((at, edit record) => {
+    record.merge(Record.of(peaks.heights[at], troughs.heights[at], time))
+  })
+}
+
+pub fn Summary.at(self, column: Int, row: Int) -> Hazard {
+  require 0 <= column < @view.columns, 0 <= row < @view.rows
+
+  @records[row * @view.columns + column].hazard()
+}
+
+// Returns each pixel's highest water so far.
+pub fn Summary.highest(self) -> Picture {
+  Picture.new(@view.columns, @view.rows, parallel.map(@records, record => record.highest_pixel()))
+}
+
+// Returns each pixel's lowest water so far.
+pub fn Summary.lowest(self) -> Picture {
+  Picture.new(@view.columns, @view.rows, parallel.map(@records, record => record.lowest_pixel()))
+}

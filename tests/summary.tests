@@ -1,0 +1,96 @@
+import random
+import wavegrids { Hazard, Pixel, Reading, Summary, Viewport, Wave }
+import ./model { Sighting }
+import ./runs { any_run, expect_same, frames_of, hazards_of, passing_wave, summary_of }
+import ./samples { any_view, close_view, coast, pixels_of, scene_of, wide_view }
+
+// Each pair is a height and its time.
+fn wave(highest: (F32, Int), lowest: (F32, Int)) -> Hazard {
+  :water(Wave {
+    highest: Reading { height: highest.0, time: highest.1 },
+    lowest: Reading { height: lowest.0, time: lowest.1 },
+  })
+}
+
+test "a summary has each pixel's highest and lowest water, and when each was first reached" {
+  summary = summary_of(wide_view, passing_wave())
+  expect summary.at(0, 0) == wave((2.0, 120), (-0.5, 60))
+  expect summary.at(1, 0) == wave((3.0, 120), (-1.0, 180))
+  expect summary.at(2, 0) == :uncovered
+  expect pixels_of(summary.highest()) == [:water(2.0), :water(3.0), :uncovered]
+  expect pixels_of(summary.lowest()) == [:water(-0.5), :water(-1.0), :uncovered]
+}
+
+test "frames can come out of order, and twice" {
+  frames = passing_wave()
+  shuffled = [3, 1, 2, 0, 3].map(i => frames[i])
+  expect_same(summary_of(wide_view, shuffled), summary_of(wide_view, frames))
+}
+
+test "a coarse cell counts only in the frames where nothing finer covers it" {
+  var summary = Summary.new(close_view)
+  summary.add(coast([0.0, 9.0], [none, none]), 0)
+  summary.add(coast([0.0, 9.0], [0.125, none]), 10)
+  expect hazards_of(summary) == [wave((0.125, 10), (0.125, 10)), :dry]
+
+  summary.add(coast([0.0, 1.0]), 20)
+  expect summary.at(0, 0) == wave((1.0, 20), (0.125, 10))
+  expect summary.at(0, 1) == wave((1.0, 20), (1.0, 20))
+}
+
+test "any 64-bit number is a time, and minus zero ties with zero" {
+  (first, last) = (Int.min_value(), Int.max_value())
+  summary = summary_of(wide_view, [(last, coast([0.0, 1.0])), (first, coast([-0.0, none]))])
+  expect summary.at(0, 0) == wave((0.0, first), (0.0, first))
+  expect summary.at(1, 0) == wave((1.0, last), (1.0, last))
+  expect summary.highest().heights[0].bits() == 0 and summary.lowest().heights[0].bits() == 0
+}
+
+test "a summary with no frames is uncovered everywhere" {
+  summary = Summary.new(wide_view)
+  expect hazards_of(summary) == [:uncovered, :uncovered, :uncovered]
+  expect pixels_of(summary.highest()) == [:uncovered, :uncovered, :uncovered]
+  expect pixels_of(summary.lowest()) == [:uncovered, :uncovered, :uncovered]
+}
+
+test "a bad viewport is refused as painting refuses it" {
+  expect Summary.new(Viewport { ..wide_view, columns: 0 }) fails :not_positive
+  expect Summary.new(Viewport { ..wide_view, x: Int.max_value() }) fails :too_large
+}
+
+fn pixel_of(hazard: Hazard, pick: fn(Wave) -> Reading) -> Pixel {
+  match hazard {
+    :water(water) => :water(pick(water).height)
+    :dry => :dry
+    :uncovered => :uncovered
+  }
+}
+
+test "after every frame, each pixel is what the cells under it say" (seed: u64) {
+  var rng = random.new(seed)
+  view = any_view(edit rng)
+  var summary = Summary.new(view)
+  var seen = List.filled(view.columns * view.rows, List<Sighting>())
+
+  for frame in any_run(edit rng) {
+    summary.add(scene_of(frame.grids), frame.time)
+    for i in 0..seen.size {
+      parts = model.parts_of(frame.grids, view, i % view.columns, i / view.columns)
+      seen[i].push(Sighting { time: frame.time, parts })
+    }
+
+    expected = seen.map(sightings => model.hazard(sightings))
+    expect hazards_of(summary) == expected
+    expect pixels_of(summary.highest()) == expected.map(each => pixel_of(each, w => w.highest))
+    expect pixels_of(summary.lowest()) == expected.map(each => pixel_of(each, w => w.lowest))
+  }
+}
+
+test "shuffling and repeating frames changes nothing" (seed: u64) {
+  var rng = random.new(seed)
+  view = any_view(edit rng)
+  frames = frames_of(any_run(edit rng))
+  var mixed = frames + frames[..rng.below(frames.size + 1)]
+  rng.shuffle(edit mixed)
+  expect_same(summary_of(view, mixed), summary_of(view, frames))
+}
