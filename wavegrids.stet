@@ -4,6 +4,7 @@
 
 pub module
 
+import ./src/band
 import ./src/grid
 import ./src/picture
 import ./src/record
@@ -13,6 +14,8 @@ import ./src/stretches
 import ./src/summary
 import ./src/viewport
 
+pub type Band = band.Band
+pub type BandError = band.BandError
 pub type Grid = grid.Grid
 pub type GridError = grid.GridError
 pub type Hazard = record.Hazard

@@ -1,6 +1,7 @@
 // What a summary keeps for one pixel. One frame makes a record, and two records merge into one, so
 // adding a frame and combining summaries are the same step.
 
+import ./band { Band }
 import ./grid { dry_mark }
 import ./picture { uncovered_mark }
 
@@ -8,7 +9,12 @@ import ./picture { uncovered_mark }
 pub data Reading { height: F32, time: Int }
 
 // What the water did at one pixel.
-pub data Wave { highest: Reading, lowest: Reading }
+pub data Wave {
+  highest: Reading,
+  lowest: Reading,
+  arrival: Int?,   // When some water was first outside the calm band.
+  flooding: Int?,  // When the pixel was first water, if it was dry before that.
+}
 
 // A pixel that was never water is `dry` if any frame covered it, and otherwise `uncovered`.
 pub type Hazard = water(Wave) | dry | uncovered
@@ -24,21 +30,26 @@ pub type Record {
   lowest: F32 = F32.infinity(),
   highest_time: Int = no_time,
   lowest_time: Int = no_time,
+  first_outside: Int = no_time,
+  first_wet: Int = no_time,
+  first_dry: Int = no_time,
 }
 
 // The record of no frames.
 pub fn Record.new() -> Record { Record {} }
 
 // The record of one frame, from a pixel of its peak picture and of its trough picture.
-pub inline fn Record.of(peak: F32, trough: F32, time: Int) -> Record {
+pub inline fn Record.of(peak: F32, trough: F32, time: Int, band: Band) -> Record {
   if peak.is_nan() { return Record {} }
-  if peak == dry_mark { return Record { highest: dry_mark } }
+  if peak == dry_mark { return Record { highest: dry_mark, first_dry: time } }
 
   Record {
     highest: unsigned_zero(peak),
     lowest: unsigned_zero(trough),
     highest_time: time,
     lowest_time: time,
+    first_outside: if band.holds(trough, peak) { no_time } else { time },
+    first_wet: time,
   }
 }
 
@@ -59,15 +70,21 @@ pub inline fn Record.merge(edit self, other: Record) {
   if other.lowest < @lowest or (other.lowest == @lowest and other.lowest_time < @lowest_time) {
     (@lowest, @lowest_time) = (other.lowest, other.lowest_time)
   }
+
+  @first_outside = min(@first_outside, other.first_outside)
+  @first_wet = min(@first_wet, other.first_wet)
+  @first_dry = min(@first_dry, other.first_dry)
 }
 
-pub fn Record.hazard(self) -> Hazard {
+pub fn Record.hazard(self, band: Band) -> Hazard {
   if @highest.is_nan() { return :uncovered }
   if @highest == dry_mark { return :dry }
 
   :water(Wave {
     highest: Reading { height: @highest, time: @highest_time },
     lowest: Reading { height: @lowest, time: @lowest_time },
+    arrival: if band.holds(@lowest, @highest) { none } else { @first_outside },
+    flooding: if @first_dry < @first_wet { @first_wet } else { none },
   })
 }
 

@@ -1,18 +1,20 @@
 // Sums up the frames of a run, pixel by pixel. A frame here is a scene and a time.
 
 import parallel
+import ./band { Band, BandError }
 import ./picture { Picture }
 import ./record { Hazard, Record }
 import ./scene { Scene }
 import ./viewport { Frame, Viewport, ViewportError }
 
 // It has one record for each pixel, row by row, and keeps nothing else of a frame.
-pub type Summary { pub readonly view: Viewport, records: List<Record> }
+pub type Summary { pub readonly view: Viewport, pub readonly band: Band, records: List<Record> }
 
 // Starts a summary with no frames.
-pub fn Summary.new(view: Viewport) -> Summary fails ViewportError {
+pub fn Summary.new(view: Viewport, band: Band) -> Summary fails ViewportError | BandError {
   _ = Frame.new(view)
-  Summary { view, records: List.filled(view.columns * view.rows, Record.new()) }
+  band.check()
+  Summary { view, band, records: List.filled(view.columns * view.rows, Record.new()) }
 }
 
 // Adds a frame, on all cores. Frames can come in any order, share a time and have any grids.
@@ -22,14 +24,14 @@ pub fn Summary.add(edit self, scene: Scene, time: Int) {
   }
 
   @records.parallel_each((at, edit record) => {
-    record.merge(Record.of(peaks.heights[at], troughs.heights[at], time))
+    record.merge(Record.of(peaks.heights[at], troughs.heights[at], time, @band))
   })
 }
 
 pub fn Summary.at(self, column: Int, row: Int) -> Hazard {
   require 0 <= column < @view.columns, 0 <= row < @view.rows
 
-  @records[row * @view.columns + column].hazard()
+  @records[row * @view.columns + column].hazard(@band)
 }
 
 // Returns each pixel's highest water so far.

@@ -1,7 +1,7 @@
 // The spec, written slowly and plainly. It looks at one point of ground at a time, and calls none
 // of the package's code. It isn't a .tests file, since test/full_size.stet uses it too.
 
-import wavegrids { Hazard, Layout, Pixel, Reading, Viewport, Wave }
+import wavegrids { Band, Hazard, Layout, Pixel, Reading, Viewport, Wave }
 
 // What a caller knows of a grid.
 pub data RawGrid { layout: Layout, heights: List<F32>, dry: List<Bool> }
@@ -154,7 +154,7 @@ pub fn mean(parts: [Part]) -> F64? {
 pub data Sighting { time: Int, parts: List<Part> }
 
 // Keeps every wet cell of every frame, and searches them for each answer.
-pub fn hazard(sightings: [Sighting]) -> Hazard {
+pub fn hazard(sightings: [Sighting], band: Band) -> Hazard {
   var wet = List<Reading>()
   for sighting in sightings {
     for each in sighting.parts {
@@ -165,7 +165,16 @@ pub fn hazard(sightings: [Sighting]) -> Hazard {
   if sightings.all(sighting => sighting.parts.is_empty()) { return :uncovered }
   highest = wet.max_by(each => each.height) else return :dry
   lowest = wet.min_by(each => each.height) else return :dry
-  :water(Wave { highest: first_at(wet, highest.height), lowest: first_at(wet, lowest.height) })
+  outside = wet.filter(each => each.height > band.high or each.height < band.low)
+  first_wet = wet.min_by(each => each.time) else return :dry
+  was_dry = sightings.any(each => each.time < first_wet.time and peak(each.parts) == :dry)
+
+  :water(Wave {
+    highest: first_at(wet, highest.height),
+    lowest: first_at(wet, lowest.height),
+    arrival: outside.map(each => each.time).min(),
+    flooding: if was_dry { first_wet.time } else { none },
+  })
 }
 
 fn first_at(wet: [Reading], height: F32) -> Reading {

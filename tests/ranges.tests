@@ -3,7 +3,7 @@
 
 import sim
 import tasks
-import wavegrids { Grid, Layout, Mode, Scene, Summary, Viewport }
+import wavegrids { Band, Grid, Layout, Mode, Scene, Summary, Viewport }
 
 // The viewport shows only the middle of the grid, so there are cells beyond each of its edges.
 const layout = Layout { x: -2, y: -2, cell_width: 4, cell_height: 4, columns: 3, rows: 2 }
@@ -42,7 +42,7 @@ test "asking for the sources of a pixel that's out of range panics, even with no
 }
 
 test "a summary's pixel that's out of range panics, even with no frames" {
-  var summary = Summary.new(view)
+  var summary = Summary.new(view, Band { low: 0.0, high: 0.0 })
   if each(true, false) { summary.add(Scene.new([sea()]), 0) }
   expect_panics_outside((column, row) => { _ = summary.at(column, row) })
 }

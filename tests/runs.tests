@@ -1,9 +1,18 @@
 // Runs of frames for the tests of summaries.
 
 import random
-import wavegrids { Hazard, Scene, Summary, Viewport }
+import wavegrids { Band, Hazard, Scene, Summary, Viewport }
 import ./model { RawGrid }
 import ./samples { any_cells, any_grids, coast, scene_of }
+
+pub const calm = Band { low: -0.25, high: 0.25 }
+
+// Most have ends that the heights of `any_run` can equal.
+pub fn any_band(edit rng: random.Rng) -> Band {
+  ends: [F32; 8] = [F32.min_value(), -12.0, -1.0, -0.25, 0.0, 0.25, 5.0, F32.max_value()]
+  (a, b) = (ends[rng.below(ends.size)], ends[rng.below(ends.size)])
+  Band { low: min(a, b), high: max(a, b) }
+}
 
 pub data RawFrame { time: Int, grids: List<RawGrid> }
 
@@ -49,8 +58,8 @@ pub fn passing_wave() -> List<(Int, Scene)> {
   ]
 }
 
-pub fn summary_of(view: Viewport, frames: [(Int, Scene)]) -> Summary {
-  var summary = Summary.new(view)
+pub fn summary_of(view: Viewport, frames: [(Int, Scene)], band: Band = calm) -> Summary {
+  var summary = Summary.new(view, band)
   for (time, scene) in frames { summary.add(scene, time) }
   summary
 }

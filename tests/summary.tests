@@ -1,21 +1,30 @@
 import random
-import wavegrids { Hazard, Pixel, Reading, Summary, Viewport, Wave }
+import wavegrids { Band, Hazard, Pixel, Reading, Scene, Summary, Viewport, Wave }
 import ./model { Sighting }
-import ./runs { any_run, expect_same, frames_of, hazards_of, passing_wave, summary_of }
+import ./runs {
+  any_band, any_run, calm, expect_same, frames_of, hazards_of, passing_wave, summary_of,
+}
 import ./samples { any_view, close_view, coast, pixels_of, scene_of, wide_view }
 
 // Each pair is a height and its time.
-fn wave(highest: (F32, Int), lowest: (F32, Int)) -> Hazard {
+fn wave(
+  highest: (F32, Int),
+  lowest: (F32, Int),
+  arrival: Int? = none,
+  flooding: Int? = none,
+) -> Hazard {
   :water(Wave {
     highest: Reading { height: highest.0, time: highest.1 },
     lowest: Reading { height: lowest.0, time: lowest.1 },
+    arrival,
+    flooding,
   })
 }
 
-test "a summary has each pixel's highest and lowest water, and when each was first reached" {
+test "a summary has each pixel's highest and lowest water, their times, and the wave's arrival" {
   summary = summary_of(wide_view, passing_wave())
-  expect summary.at(0, 0) == wave((2.0, 120), (-0.5, 60))
-  expect summary.at(1, 0) == wave((3.0, 120), (-1.0, 180))
+  expect summary.at(0, 0) == wave((2.0, 120), (-0.5, 60), arrival: 60)
+  expect summary.at(1, 0) == wave((3.0, 120), (-1.0, 180), arrival: 120)
   expect summary.at(2, 0) == :uncovered
   expect pixels_of(summary.highest()) == [:water(2.0), :water(3.0), :uncovered]
   expect pixels_of(summary.lowest()) == [:water(-0.5), :water(-1.0), :uncovered]
@@ -28,34 +37,63 @@ test "frames can come out of order, and twice" {
 }
 
 test "a coarse cell counts only in the frames where nothing finer covers it" {
-  var summary = Summary.new(close_view)
+  var summary = Summary.new(close_view, calm)
   summary.add(coast([0.0, 9.0], [none, none]), 0)
   summary.add(coast([0.0, 9.0], [0.125, none]), 10)
-  expect hazards_of(summary) == [wave((0.125, 10), (0.125, 10)), :dry]
+  expect hazards_of(summary) == [wave((0.125, 10), (0.125, 10), flooding: 10), :dry]
 
   summary.add(coast([0.0, 1.0]), 20)
-  expect summary.at(0, 0) == wave((1.0, 20), (0.125, 10))
-  expect summary.at(0, 1) == wave((1.0, 20), (1.0, 20))
+  expect summary.at(0, 0) == wave((1.0, 20), (0.125, 10), arrival: 20, flooding: 10)
+  expect summary.at(0, 1) == wave((1.0, 20), (1.0, 20), arrival: 20, flooding: 20)
+}
+
+test "water that draws back and returns isn't a flood" {
+  frames = [(-20, coast([0.0, none])), (-10, coast([none, none])), (5, coast([1.0, none]))]
+  summary = summary_of(wide_view, frames)
+  expect summary.at(0, 0) == wave((1.0, 5), (0.0, -20), arrival: 5)
+  expect summary.at(1, 0) == :dry
+}
+
+test "ground that was uncovered, or dry only at the same time, hasn't flooded" {
+  (bare, land, water) = (Scene.new([]), coast([none, none]), coast([1.0, 1.0]))
+  after_bare = summary_of(wide_view, [(0, bare), (10, water)])
+  expect after_bare.at(0, 0) == wave((1.0, 10), (1.0, 10), arrival: 10)
+  at_once = summary_of(wide_view, [(7, land), (7, water)])
+  expect at_once.at(0, 0) == wave((1.0, 7), (1.0, 7), arrival: 7)
+}
+
+test "one low cell is an arrival, even if the pixel's peak and average are calm" {
+  view = Viewport { ..wide_view, width: 8, columns: 1 }
+  summary = summary_of(view, [(1, coast([0.25, -0.25])), (2, coast([0.25, -0.5]))])
+  expect summary.at(0, 0) == wave((0.25, 1), (-0.5, 2), arrival: 2)
 }
 
 test "any 64-bit number is a time, and minus zero ties with zero" {
   (first, last) = (Int.min_value(), Int.max_value())
   summary = summary_of(wide_view, [(last, coast([0.0, 1.0])), (first, coast([-0.0, none]))])
   expect summary.at(0, 0) == wave((0.0, first), (0.0, first))
-  expect summary.at(1, 0) == wave((1.0, last), (1.0, last))
+  expect summary.at(1, 0) == wave((1.0, last), (1.0, last), arrival: last, flooding: last)
   expect summary.highest().heights[0].bits() == 0 and summary.lowest().heights[0].bits() == 0
 }
 
 test "a summary with no frames is uncovered everywhere" {
-  summary = Summary.new(wide_view)
+  summary = Summary.new(wide_view, calm)
   expect hazards_of(summary) == [:uncovered, :uncovered, :uncovered]
   expect pixels_of(summary.highest()) == [:uncovered, :uncovered, :uncovered]
   expect pixels_of(summary.lowest()) == [:uncovered, :uncovered, :uncovered]
 }
 
 test "a bad viewport is refused as painting refuses it" {
-  expect Summary.new(Viewport { ..wide_view, columns: 0 }) fails :not_positive
-  expect Summary.new(Viewport { ..wide_view, x: Int.max_value() }) fails :too_large
+  expect Summary.new(Viewport { ..wide_view, columns: 0 }, calm) fails :not_positive
+  expect Summary.new(Viewport { ..wide_view, x: Int.max_value() }, calm) fails :too_large
+}
+
+test "a band's ends have to be finite and in order" {
+  expect Summary.new(wide_view, Band { low: 1.0, high: 0.0 }) fails :low_above_high
+  bad = each(F32.nan(), F32.infinity(), -F32.infinity())
+  expect Summary.new(wide_view, Band { low: bad, high: 1.0 }) fails :not_finite
+  expect Summary.new(wide_view, Band { low: 0.0, high: bad }) fails :not_finite
+  expect Summary.new(wide_view, Band { low: 0.0, high: 0.0 }).at(0, 0) == :uncovered
 }
 
 fn pixel_of(hazard: Hazard, pick: fn(Wave) -> Reading) -> Pixel {
@@ -69,7 +107,8 @@ fn pixel_of(hazard: Hazard, pick: fn(Wave) -> Reading) -> Pixel {
 test "after every frame, each pixel is what the cells under it say" (seed: u64) {
   var rng = random.new(seed)
   view = any_view(edit rng)
-  var summary = Summary.new(view)
+  band = any_band(edit rng)
+  var summary = Summary.new(view, band)
   var seen = List.filled(view.columns * view.rows, List<Sighting>())
 
   for frame in any_run(edit rng) {
@@ -79,7 +118,7 @@ test "after every frame, each pixel is what the cells under it say" (seed: u64) 
       seen[i].push(Sighting { time: frame.time, parts })
     }
 
-    expected = seen.map(sightings => model.hazard(sightings))
+    expected = seen.map(sightings => model.hazard(sightings, band))
     expect hazards_of(summary) == expected
     expect pixels_of(summary.highest()) == expected.map(each => pixel_of(each, w => w.highest))
     expect pixels_of(summary.lowest()) == expected.map(each => pixel_of(each, w => w.lowest))
@@ -92,5 +131,6 @@ test "shuffling and repeating frames changes nothing" (seed: u64) {
   frames = frames_of(any_run(edit rng))
   var mixed = frames + frames[..rng.below(frames.size + 1)]
   rng.shuffle(edit mixed)
-  expect_same(summary_of(view, mixed), summary_of(view, frames))
+  band = any_band(edit rng)
+  expect_same(summary_of(view, mixed, band), summary_of(view, frames, band))
 }
