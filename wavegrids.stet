@@ -16,6 +16,7 @@ import ./src/viewport
 
 pub type Band = band.Band
 pub type BandError = band.BandError
+pub type CombineError = summary.CombineError
 pub type Grid = grid.Grid
 pub type GridError = grid.GridError
 pub type Hazard = record.Hazard

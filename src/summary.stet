@@ -28,6 +28,25 @@ pub fn Summary.add(edit self, scene: Scene, time: Int) {
   })
 }
 
+pub type CombineError = different_viewports | different_bands
+
+CombineError is Shown {
+  fn text(self) -> Text {
+    match self {
+      :different_viewports => "summaries with different viewports can't be combined"
+      :different_bands => "summaries with different calm bands can't be combined"
+    }
+  }
+}
+
+// Adds all of the other summary's frames to this one. A refusal changes nothing.
+pub fn Summary.combine(edit self, other: Summary) fails CombineError {
+  if other.view != @view { fail :different_viewports }
+  if other.band != @band { fail :different_bands }
+
+  @records.parallel_each((at, edit record) => record.merge(other.records[at]))
+}
+
 pub fn Summary.at(self, column: Int, row: Int) -> Hazard {
   require 0 <= column < @view.columns, 0 <= row < @view.rows
 
