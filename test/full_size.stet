@@ -3,8 +3,10 @@
 // model.
 
 import random
-import wavegrids { Grid, Layout, Mode, Picture, Scene, Source, Viewport }
-import /tests/model { Cell, RawGrid }
+import wavegrids { Band, Grid, Layout, Mode, Picture, Scene, Source, Summary, Viewport }
+import /tests/model { Cell, RawGrid, Sighting }
+
+const calm = Band { low: -9.0, high: 9.0 }
 
 fn square_grid(edit rng: random.Rng, x: Int, y: Int, cell_size: Int, cells: Int) -> RawGrid {
   var heights = List<F32>(), dry = List<Bool>()
@@ -89,6 +91,18 @@ fn time_view(edit rng: random.Rng, name: Str, scene: Scene, view: Viewport) {
   }
 }
 
+// Each frame is earlier than the last, so that every covered pixel has to change.
+fn time_summary(name: Str, scene: Scene, view: Viewport) {
+  var summary = Summary.new(view, calm), best = 1h
+  for time in reverse 0..5 {
+    start = Clock.monotonic()
+    summary.add(scene, time)
+    best = min(best, Clock.monotonic() - start)
+  }
+
+  Console.print("  {name}, {view.columns} x {view.rows}, adding a frame: {best.ms()} ms")
+}
+
 // Checks pixels at random, and pixels ever nearer the middle, where the finest grids are.
 fn check_view(edit rng: random.Rng, grids: [RawGrid], scene: Scene, view: Viewport) {
   var places = List<(Int, Int)>()
@@ -100,6 +114,8 @@ fn check_view(edit rng: random.Rng, grids: [RawGrid], scene: Scene, view: Viewpo
   places.dedup()
   (peaks, averages) = (scene.paint(view, :peak), scene.paint(view, :average))
   troughs = scene.paint(view, :trough)
+  var summary = Summary.new(view, calm)
+  summary.add(scene, 7)
 
   for (column, row) in places {
     parts = model.parts_of_large(grids, view, column, row)
@@ -109,6 +125,7 @@ fn check_view(edit rng: random.Rng, grids: [RawGrid], scene: Scene, view: Viewpo
       and agrees(peaks, column, row, sources, :peak)
       and agrees(troughs, column, row, sources, :trough)
       and agrees(averages, column, row, sources, :average)
+      and summary.at(column, row) == model.hazard([Sighting { time: 7, parts }], calm)
 
     if not is_right { panic("pixel ({column}, {row}) disagrees with the model") }
   }
@@ -128,6 +145,7 @@ fn try_scene(edit rng: random.Rng, name: Str, raw_grids: [RawGrid], views: [(Str
 
   for (view_name, view) in views {
     time_view(edit rng, view_name, scene, view)
+    time_summary(view_name, scene, view)
     check_view(edit rng, raw_grids, scene, view)
   }
 }
