@@ -19,7 +19,7 @@ import ./tiles { Tile, are_apart, divide_ground }
 import ./viewport { Frame, Viewport, ViewportError, is_valid }
 
 // Ownership doesn't depend on the viewport, so one scene serves any number of pictures.
-pub type Scene { pub readonly grids: List<Grid>, tiles: List<Tile> }
+pub type Scene { pub readonly grids: List<Grid>, internal readonly tiles: List<Tile> }
   // Each covered point is in exactly one tile, which belongs to the finest grid over it.
   claim are_tiles_of(@grids, @tiles) and are_apart(@tiles)
 

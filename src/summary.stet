@@ -2,30 +2,48 @@
 
 import parallel
 import ./band { Band, BandError }
-import ./picture { Picture }
+import ./peak { Direction }
+import ./picture { Picture, uncovered_mark }
 import ./record { Hazard, Record }
 import ./scene { Scene }
+import ./strips { Strip, rows_per_strip }
 import ./viewport { Frame, Viewport, ViewportError }
 
 // It has one record for each pixel, row by row, and keeps nothing else of a frame.
-pub type Summary { pub readonly view: Viewport, pub readonly band: Band, records: List<Record> }
+pub type Summary {
+  pub readonly view: Viewport,
+  pub readonly band: Band,
+  axes: Frame,
+  records: List<Record>,
+}
 
 // Starts a summary with no frames.
 pub fn Summary.new(view: Viewport, band: Band) -> Summary fails ViewportError | BandError {
-  _ = Frame.new(view)
+  axes = Frame.new(view)
   band.check()
-  Summary { view, band, records: List.filled(view.columns * view.rows, Record.new()) }
+  Summary { view, band, axes, records: List.filled(view.columns * view.rows, Record.new()) }
 }
 
 // Adds a frame, on all cores. Frames can come in any order, share a time and have any grids.
 pub fn Summary.add(edit self, scene: Scene, time: Int) {
-  (peaks, troughs) = (scene.paint(@view, :peak), scene.paint(@view, :trough)) catch _ {
-    panic("a summary's viewport is valid")
-  }
+  all_strips = strips.cut(@axes, scene.tiles)
+  strip_size = min(rows_per_strip, @view.rows) * @view.columns
 
-  @records.parallel_each((at, edit record) => {
-    record.merge(Record.of(peaks.heights[at], troughs.heights[at], time, @band))
+  // Each strip is merged while its pixels are still in the cache, and no whole picture is made.
+  @records.parallel_chunks(strip_size, (start, edit records) => {
+    strip = all_strips[start / strip_size]
+    peaks = paint_strip(strip, scene, :up, records.size)
+    troughs = paint_strip(strip, scene, :down, records.size)
+    for at in 0..records.size {
+      records[at].merge(Record.of(peaks[at], troughs[at], time, @band))
+    }
   })
+}
+
+fn paint_strip(strip: Strip, scene: Scene, direction: Direction, size: Size) -> List<F32> {
+  var pixels = List.filled(size, uncovered_mark)
+  peak.paint(strip, scene.grids, direction, edit pixels)
+  pixels
 }
 
 pub type CombineError = different_viewports | different_bands
