@@ -29,7 +29,8 @@ fn main() {
 }
 ```
 
-For a fuller start, demo/main.stet colors a tsunami nearing a harbor, and saves three BMP files:
+For a fuller start, demo/main.stet colors a tsunami nearing a harbor, and makes a highest-water
+map and an arrival map of a moving wave. It saves five BMP files:
 
     stet build demo/main.stet -o tmp/demo && tmp/demo
 
@@ -47,6 +48,40 @@ For a fuller start, demo/main.stet colors a tsunami nearing a harbor, and saves 
 | `grid.height_at(column, row)` | Returns a cell's height, or none if it's dry. |
 
 Asking for a pixel or a cell that's out of range panics, as an index does.
+
+## Summing up a run
+A `Summary` turns any number of frames into hazard maps. A frame is a scene and a time, which is any
+Int in a unit that you choose. Frames can come in any order, share a time and have different grids.
+You can read the summary at any point, and go on adding.
+
+```stet
+var summary = Summary.new(view, Band { low: -0.25, high: 0.25 })
+summary.add(scene, 60)  // And so on, for each frame.
+
+if summary.at(1, 0) is :water(wave) {
+  Console.print("{wave.highest.height} at {wave.highest.time}")  // 4 at 60
+  if wave.arrival is some(time) { Console.print("arrived at {time}") }  // arrived at 60
+}
+```
+
+| Call | What it does |
+|-|-|
+| `Summary.new(view, band)` | Starts with no frames. The band is the F32 heights that count as calm, ends included. It fails for a viewport that `paint` would refuse, or if an end of the band isn't finite, or `low` is above `high`. |
+| `summary.add(scene, time)` | Adds a frame, on all cores, and keeps none of its cells. |
+| `summary.combine(other)` | Adds all of another summary's frames. It fails, and changes nothing, if their viewports or bands differ. |
+| `summary.at(column, row)` | Returns `:water(wave)` if the pixel was ever water. Otherwise it's `:dry` if any frame covered it, or else `:uncovered`. It panics if the pixel is out of range. |
+| `summary.highest()`, `summary.lowest()` | Return those heights as ordinary pictures. |
+
+| A wave's | Is |
+|-|-|
+| `highest`, `lowest` | The greatest or least wet `height` that contributed in any frame, and the earliest `time` it was reached. Zero and minus zero are equal, and both are given as zero. |
+| `arrival` | The earliest time when a wet cell that contributed was strictly above or below the band, if there was one. |
+| `flooding` | The earliest time when the pixel was water, but only if it was dry at a strictly earlier time. Uncovered isn't dry. One wet cell makes a pixel water, so a pixel that's partly sea from the start never floods. |
+
+**Warning: each frame is judged by its own grids.** A coarse cell counts wherever nothing finer
+covers it in that frame, even if another frame has a finer grid there. So when a harbor's grid is
+missing from one frame, the coarse sea over its quay gives the quay a height, and can give it an
+arrival or a flooding. To avoid that, leave the coarse grids out of the scenes that you add.
 
 ## Positions
 - Positions and sizes are whole numbers, in a unit that you choose, such as a millimeter or your
