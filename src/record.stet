@@ -1,9 +1,16 @@
 // What a summary keeps for one pixel. One frame makes a record, and two records merge into one, so
 // adding a frame and combining summaries are the same step.
 
+part proofs/record
+
 import ./band { Band }
 import ./grid { dry_mark }
-import ./picture { uncovered_mark }
+import ./picture { pixel_of, uncovered_mark }
+import ./rules { Spot, is_peak, is_trough }
+import ./run_rules {
+  Snapshot, is_first_water, is_hazard, is_highest, is_lowest, is_outside, was_dry, was_never_water,
+  was_seen,
+}
 
 // A height, and the earliest time that it was reached.
 pub data Reading { height: F32, time: Int }
