@@ -1,13 +1,17 @@
 // Sums up the frames of a run, pixel by pixel. A frame here is a scene and a time.
 
+part proofs/summary
+
 import parallel
 import ./band { Band, BandError }
 import ./peak { Direction }
-import ./picture { Picture, uncovered_mark }
-import ./record { Hazard, Record }
-import ./scene { Scene }
-import ./strips { Strip, rows_per_strip }
-import ./viewport { Frame, Viewport, ViewportError }
+import ./picture { Picture, Pixel, pixel_of, uncovered_mark }
+import ./record { Hazard, Record, more_frames, no_frames, one_frame, reads_right }
+import ./rules { Spot, is_peak, is_trough }
+import ./run_rules { Snapshot, is_hazard }
+import ./scene { Scene, painted_strip }
+import ./strips { Strip, rows_per_strip, shows_in }
+import ./viewport { Frame, Viewport, ViewportError, is_valid }
 
 // It has one record for each pixel, row by row, and keeps nothing else of a frame.
 pub type Summary {
@@ -15,32 +19,82 @@ pub type Summary {
   pub readonly band: Band,
   axes: Frame,
   records: List<Record>,
+
+  // The frames that have been added. Only proofs have this, so it takes no memory.
+  frames: ProofOnly<List<Snapshot>> = proof_only([]),
 }
+  claim @axes.is_of(@view) and @band.low <= @band.high
+  claim @records.size == @view.columns * @view.rows
+  claim every at, record in @records { is_right(record, @frames, @view, @band, at) }
 
 // Starts a summary with no frames.
 pub fn Summary.new(view: Viewport, band: Band) -> Summary fails ViewportError | BandError {
+  claim succeeds
+    == (is_valid(view) and band.low.is_finite() and band.high.is_finite() and band.low <= band.high)
+  claim if succeeds {
+    result.view == view and result.band == band and result.frames.is_empty()
+  }
+
   axes = Frame.new(view)
   band.check()
+  prove every at: Int { is_right(Record.new(), [], view, band, at) } by {
+    no_frames(spot_at(view, at), band)
+  }
+
   Summary { view, band, axes, records: List.filled(view.columns * view.rows, Record.new()) }
 }
 
 // Adds a frame, on all cores. Frames can come in any order, share a time and have any grids.
 pub fn Summary.add(edit self, scene: Scene, time: Int) {
+  spec frame = Snapshot { grids: scene.grids, time }
+  claim identical(@frames, old @frames + [frame])
+  claim @view == old @view and @band == old @band
+
+  spec before = @records
   all_strips = strips.cut(@axes, scene.tiles)
   strip_size = min(rows_per_strip, @view.rows) * @view.columns
 
   // Each strip is merged while its pixels are still in the cache, and no whole picture is made.
   @records.parallel_chunks(strip_size, (start, edit records) => {
+    // This strip and the later ones are untouched, and the earlier ones have the new frame.
+    invariant every at in start..@records.size { identical(@records[at], before[at]) }
+    invariant every at in 0..min(start, @records.size) {
+      is_right(@records[at], @frames + [frame], @view, @band, at)
+    }
+
     strip = all_strips[start / strip_size]
     peaks = paint_strip(strip, scene, :up, records.size)
     troughs = paint_strip(strip, scene, :down, records.size)
     for at in 0..records.size {
+      invariant every i in at..records.size { identical(records[i], before[start + i]) }
+      invariant every i in 0..at {
+        is_right(records[i], @frames + [frame], @view, @band, start + i)
+      }
+
+      proof one_more_frame(
+        records[at],
+        peaks[at],
+        troughs[at],
+        old self,
+        scene,
+        time,
+        strip,
+        start,
+        at,
+      )
       records[at].merge(Record.of(peaks[at], troughs[at], time, @band))
     }
   })
+
+  @frames = proof_only(@frames + [frame])
 }
 
 fn paint_strip(strip: Strip, scene: Scene, direction: Direction, size: Size) -> List<F32> {
+  proved require size <= (strip.rows.end - strip.rows.start) * strip.frame.x.count
+  claim result.size == size and every at, pixel in result {
+    peak.is_peak_of(direction.turn(pixel), direction, scene.grids, strip.tiles, strip.place_of(at))
+  }
+
   var pixels = List.filled(size, uncovered_mark)
   peak.paint(strip, scene.grids, direction, edit pixels)
   pixels
@@ -59,24 +113,70 @@ CombineError is Shown {
 
 // Adds all of the other summary's frames to this one. A refusal changes nothing.
 pub fn Summary.combine(edit self, other: Summary) fails CombineError {
+  claim succeeds == (other.view == old @view and other.band == old @band)
+  claim if succeeds {
+    identical(@frames, old @frames + other.frames)
+  } else {
+    identical(self, old self)
+  }
+
+  claim @view == old @view and @band == old @band
+
   if other.view != @view { fail :different_viewports }
   if other.band != @band { fail :different_bands }
 
-  @records.parallel_each((at, edit record) => record.merge(other.records[at]))
+  spec before = @records
+  @records.parallel_each((at, edit record) => {
+    invariant every i in at..@records.size { identical(@records[i], before[i]) }
+    invariant every i in 0..at {
+      is_right(@records[i], @frames + other.frames, @view, @band, i)
+    }
+
+    proof more_frames(record, @frames, other.records[at], other.frames, spot_at(@view, at), @band)
+    record.merge(other.records[at])
+  })
+
+  @frames = proof_only(@frames + other.frames)
 }
 
 pub fn Summary.at(self, column: Int, row: Int) -> Hazard {
   require 0 <= column < @view.columns, 0 <= row < @view.rows
+  spec spot = Spot { view: @view, column, row }
+  claim is_hazard(result, @frames, spot, @band)
 
+  proof position_of(@view, column, row)
+  proof reads_right(@records[row * @view.columns + column], @frames, spot, @band)
   @records[row * @view.columns + column].hazard(@band)
 }
 
 // Returns each pixel's highest water so far.
 pub fn Summary.highest(self) -> Picture {
+  claim result.columns == @view.columns and result.rows == @view.rows
+  claim every row in 0..@view.rows {
+    every column in 0..@view.columns {
+      match @at(column, row) {
+        :water(wave) => identical(result.at(column, row), Pixel.water(wave.highest.height))
+        :dry => result.at(column, row) is :dry
+        :uncovered => result.at(column, row) is :uncovered
+      }
+    }
+  }
+
   Picture.new(@view.columns, @view.rows, parallel.map(@records, record => record.highest_pixel()))
 }
 
 // Returns each pixel's lowest water so far.
 pub fn Summary.lowest(self) -> Picture {
+  claim result.columns == @view.columns and result.rows == @view.rows
+  claim every row in 0..@view.rows {
+    every column in 0..@view.columns {
+      match @at(column, row) {
+        :water(wave) => identical(result.at(column, row), Pixel.water(wave.lowest.height))
+        :dry => result.at(column, row) is :dry
+        :uncovered => result.at(column, row) is :uncovered
+      }
+    }
+  }
+
   Picture.new(@view.columns, @view.rows, parallel.map(@records, record => record.lowest_pixel()))
 }

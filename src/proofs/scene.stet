@@ -130,3 +130,34 @@ proof fn finished_peak(height: F32, scene: Scene, frame: Frame, mode: Mode, spot
     under_is_contributing(scene.grids, scene.tiles, cell, place, spot)
   }
 }
+
+// The same for one pixel of one strip, as a summary paints them.
+internal proof fn painted_strip(
+  pixel: F32,
+  direction: Direction,
+  scene: Scene,
+  strip: Strip,
+  number: Int,
+  at: Int,
+  spot: Spot,
+) {
+  require strip.frame.is_of(spot.view), strip.rows.start == number * rows_per_strip
+  require strip.tiles == scene.tiles.filter(tile => shows_in(tile, strip.frame, number))
+  require 0 <= at < rows_per_strip * spot.view.columns
+  require 0 <= spot.column < spot.view.columns, 0 <= spot.row < spot.view.rows
+  require spot.row * spot.view.columns + spot.column
+    == number * rows_per_strip * spot.view.columns + at
+  require peak.is_peak_of(
+    direction.turn(pixel),
+    direction,
+    scene.grids,
+    strip.tiles,
+    strip.place_of(at),
+  )
+  claim if direction is :up { is_peak(pixel_of(pixel), scene.grids, spot) }
+  claim if direction is :down { is_trough(pixel_of(pixel), scene.grids, spot) }
+
+  mode = if direction is :up { Mode.peak } else { Mode.trough }
+  strip_finishes(pixel, scene, strip.frame, mode, strip, number, at)
+  finished_peak(pixel, scene, strip.frame, mode, spot)
+}
