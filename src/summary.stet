@@ -1,14 +1,14 @@
 // Sums up the frames of a run, pixel by pixel. A frame here is a scene and a time.
 
-part proofs/summary
+part run_laws, proofs/summary
 
 import parallel
 import ./band { Band, BandError }
 import ./peak { Direction }
 import ./picture { Picture, Pixel, pixel_of, uncovered_mark }
-import ./record { Hazard, Record, more_frames, no_frames, one_frame, reads_right }
+import ./record { Hazard, Reading, Record, more_frames, no_frames, one_frame, reads_right }
 import ./rules { Spot, is_peak, is_trough }
-import ./run_rules { Snapshot, is_hazard }
+import ./run_rules { Snapshot, is_hazard, was_dry, was_seen }
 import ./scene { Scene, painted_strip }
 import ./strips { Strip, rows_per_strip, shows_in }
 import ./viewport { Frame, Viewport, ViewportError, is_valid }

@@ -64,3 +64,14 @@ proof fn one_more_frame(
   latest = Record.of(peak_pixel, trough_pixel, time, band)
   more_frames(record, summary.frames, latest, [frame], spot, band)
 }
+
+proof fn sees_as_much(summary: Summary, other: Summary, spot: Spot) {
+  require has_all_frames_of(summary, other)
+  claim every seen: Reading {
+    if was_seen(seen, other.frames, spot) { was_seen(seen, summary.frames, spot) }
+  }
+
+  claim every time: Int {
+    if was_dry(time, other.frames, spot) { was_dry(time, summary.frames, spot) }
+  }
+}
