@@ -56,8 +56,10 @@ pub fn Summary.add(edit self, scene: Scene, time: Int) {
 
   // Each strip is merged while its pixels are still in the cache, and no whole picture is made.
   @records.parallel_chunks(strip_size, (start, edit records) => {
-    // This strip and the later ones are untouched, and the earlier ones have the new frame.
+    // This strip and the later ones are untouched.
     invariant every at in start..@records.size { identical(@records[at], before[at]) }
+
+    // The earlier ones have the new frame.
     invariant every at in 0..min(start, @records.size) {
       is_right(@records[at], @frames + [frame], @view, @band, at)
     }
@@ -66,11 +68,6 @@ pub fn Summary.add(edit self, scene: Scene, time: Int) {
     peaks = paint_strip(strip, scene, :up, records.size)
     troughs = paint_strip(strip, scene, :down, records.size)
     for at in 0..records.size {
-      invariant every i in at..records.size { identical(records[i], before[start + i]) }
-      invariant every i in 0..at {
-        is_right(records[i], @frames + [frame], @view, @band, start + i)
-      }
-
       proof one_more_frame(
         records[at],
         peaks[at],
@@ -144,7 +141,6 @@ pub fn Summary.at(self, column: Int, row: Int) -> Hazard {
   spec spot = Spot { view: @view, column, row }
   claim is_hazard(result, @frames, spot, @band)
 
-  proof position_of(@view, column, row)
   proof reads_right(@records[row * @view.columns + column], @frames, spot, @band)
   @records[row * @view.columns + column].hazard(@band)
 }

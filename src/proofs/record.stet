@@ -43,21 +43,12 @@ spec fn Record.has_first_dry(self, frames: [Snapshot], spot: Spot) -> Bool {
   }) and (@first_dry == no_time or was_dry(@first_dry, frames, spot))
 }
 
-pub proof fn no_frames(spot: Spot, band: Band) {
-  claim Record.new().sums_up([], spot, band)
-
-  prove every seen: Reading { not was_seen(seen, [], spot) }
-  prove every time: Int { not was_dry(time, [], spot) }
-}
+pub proof fn no_frames(spot: Spot, band: Band) { claim Record.new().sums_up([], spot, band) }
 
 pub proof fn one_frame(peak: F32, trough: F32, frame: Snapshot, spot: Spot, band: Band) {
   require is_peak(pixel_of(peak), frame.grids, spot), is_trough(pixel_of(trough), frame.grids, spot)
   require Int.min_value() <= frame.time <= Int.max_value(), band.low <= band.high
   claim Record.of(peak, trough, frame.time, band).sums_up([frame], spot, band)
-
-  prove every time: Int {
-    was_dry(time, [frame], spot) == (time == frame.time and peak == dry_mark)
-  }
 
   prove every seen: Reading {
     if was_seen(seen, [frame], spot) {
@@ -68,9 +59,7 @@ pub proof fn one_frame(peak: F32, trough: F32, frame: Snapshot, spot: Spot, band
   prove was_dry(frame.time, [frame], spot) == (peak == dry_mark)
 
   if peak > dry_mark {
-    prove peak.is_finite() and trough.is_finite()
     prove was_seen(Reading { height: unsigned_zero(peak), time: frame.time }, [frame], spot)
-    prove was_seen(Reading { height: unsigned_zero(trough), time: frame.time }, [frame], spot)
   }
 }
 
@@ -101,10 +90,6 @@ pub proof fn more_frames(
   prove every time: Int {
     was_dry(time, frames, spot) == (was_dry(time, a_frames, spot) or was_dry(time, b_frames, spot))
   }
-
-  prove a.merged(b).has_heights(frames, spot)
-  prove a.merged(b).has_first_outside(frames, spot, band)
-  prove a.merged(b).has_first_dry(frames, spot)
 }
 
 pub proof fn reads_right(record: Record, frames: [Snapshot], spot: Spot, band: Band) {

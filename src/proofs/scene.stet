@@ -114,8 +114,6 @@ proof fn finished_peak(height: F32, scene: Scene, frame: Frame, mode: Mode, spot
   claim if mode is :trough { is_trough(pixel_of(height), scene.grids, spot) }
 
   place = Place { frame, column: spot.column, row: spot.row }
-  at = spot.row * spot.view.columns + spot.column
-  prove at.floor_div(frame.x.count) == spot.row and at.floor_mod(frame.x.count) == spot.column
   prove if mode is :peak {
     peak.is_peak_of(height, :up, scene.grids, scene.tiles, place)
   }

@@ -12,12 +12,6 @@ spec fn is_right(record: Record, frames: [Snapshot], view: Viewport, band: Band,
   record.sums_up(frames, spot_at(view, at), band)
 }
 
-proof fn position_of(view: Viewport, column: Int, row: Int) {
-  require 0 <= column < view.columns, 0 <= row < view.rows
-  claim 0 <= row * view.columns + column < view.columns * view.rows
-  claim spot_at(view, row * view.columns + column) == Spot { view, column, row }
-}
-
 // `start` is where the strip begins in the summary, and `at` is the pixel's position in the strip.
 proof fn one_more_frame(
   record: Record,
