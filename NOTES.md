@@ -21,12 +21,4 @@ None.
 - A cell that only touches a pixel's edge doesn't contribute to it. One wet cell among many dry ones makes the pixel water.
 - A picture holds heights, and the caller chooses the colors.
 - A scene is meant for up to some thousands of grids, and an average is only as exact as 64-bit sums. The owner accepts both limits.
-- In trough mode, a pixel is exactly the least wet height among the cells that contribute to it. It's dry or uncovered just where a peak picture is.
-- A summary has a viewport and a calm band. A bad viewport is refused as painting refuses it, and a band is refused if an end isn't finite or low is above high.
-- A frame is a scene and any 64-bit time. Each is judged by its own grids, so a coarse cell counts even if another frame has a finer grid there.
-- A pixel's highest and lowest are the greatest and least wet heights in any frame, each with the earliest time it was reached. Zero and minus zero are equal, and a summary gives both as zero.
-- Arrival is the earliest time when a wet contributing cell was strictly outside the band.
-- Flooding is the earliest time when the pixel was water, but only if it was dry at a strictly earlier time. Uncovered isn't dry.
-- A pixel that was never water has no heights or times. It's dry if any frame covered it, and otherwise uncovered.
-- Combining summaries whose viewports or bands differ is refused, and neither changes.
-- Adding a frame uses all cores, and takes no longer than a few paintings of it.
+- Adding a frame has to use all cores, and take no longer than a few paintings of it.

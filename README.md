@@ -2,8 +2,8 @@
 
 A Stet package that draws overlapping simulation grids of different fineness into one picture of
 water heights. Each piece of ground comes from the finest grid that covers it, dry land stays out of
-the water's averages and peaks, and any pixel can be traced to the cells that produced it. No
-giant fine grid is ever built.
+the water's averages, peaks and troughs, and any pixel can be traced to the cells that produced it.
+No giant fine grid is ever built. A whole run of frames can be summed up as hazard maps.
 
 Add it to a program with `stet add PATH_TO_THIS_FOLDER waves/wavegrids`, and then:
 
@@ -103,8 +103,13 @@ test/full_size.stet measures these. They're from four cores of a Xeon server.
 | 5 nested grids, 84 million cells | under 1 ms | 25 / 50 ms | 50 / 95 ms |
 | 10,001 scattered grids, 40 million cells | 50 ms | 25 / 35 ms | 65 / 90 ms |
 
-A cell or a pixel takes 4 bytes, and painting never reads a cell that's hidden or out of view.
-`Grid.new` takes about 1.3 ns a cell. Two things get slow with very many grids:
+A trough takes about as long as a peak. Adding a frame to a summary takes 2 to 3.5 times as long as
+painting its peaks. Both share out the work in strips of 16 rows of pixels, so a viewport with very
+few rows can't keep every core busy. A summary takes 48 bytes a pixel, however many frames it has.
+test/long_run.stet peaks at about 18 MB after 10 frames, and the same after 1,000.
+
+A cell or a picture's pixel takes 4 bytes, and painting never reads a cell that's hidden or out of
+view. `Grid.new` takes about 1.3 ns a cell. Two things get slow with very many grids:
 - `Scene.new` takes time in proportion to the number of grids times the number that cross one row.
   20,000 small grids along an east-west coast, each at a slightly different y, took 11 s. They took
   under 0.1 s with their edges on a shared lattice, or along a north-south coast.
@@ -114,7 +119,7 @@ A cell or a pixel takes 4 bytes, and painting never reads a cell that's hidden o
 ## What's proved, and what's tested
 A cell *contributes* to a pixel if it has some ground under it that no finer grid covers.
 src/rules.stet says that exactly, in terms of your layouts and viewport, and is the file to read
-first. The lemmas are in src/proofs.
+first. src/run_rules.stet does the same for summaries. The lemmas are in src/proofs.
 
 Proved, for any grids and viewport, and for every call that returns:
 - **Grids and viewports.** Exactly the valid ones are accepted. A wet height is stored unchanged, and
@@ -123,12 +128,21 @@ Proved, for any grids and viewport, and for every call that returns:
   the finest grid over it.
 - **Peaks.** `picture.at` is exactly the greatest wet height among the cells that contribute to that
   pixel. It's `:dry` if all of them are dry, and `:uncovered` if there are none.
+- **Troughs.** The same, with the least wet height. So they're dry or uncovered just where peaks are.
 - **Averages.** Each pixel matches the formula in src/mean.stet bit for bit. That weighs each wet cell
   by the area that it owns, and adds nothing for a dry one. Changing the height or the dry flag of a
   cell that doesn't contribute never changes the pixel. With no wet cell to contribute, the pixel is
   `:dry` or `:uncovered`, as a peak would be.
 - **Sources.** The list has each cell that contributes, once, in order and with its own height, and
   has no other.
+- **Summaries.** After any adding and combining, `summary.at` gives just the heights and times that
+  are described above, from the cells that contribute in each frame. So dry land and hidden cells
+  never give a height or an arrival. The highest and lowest pictures have those same heights.
+- **Order.** Two summaries of the same viewport, band and frames agree at every pixel, bit for bit,
+  whatever the order, the repeats or the splitting. More frames never lower a highest, raise a
+  lowest, or lose or delay an arrival (src/run_laws.stet).
+- **A summary's refusals.** Exactly the valid viewports and bands are accepted. Combining is refused
+  just when the viewports or bands differ, and then changes nothing.
 
 It's also proved that `Scene.new`, and the stepping through cells and pixels, never overflow or
 panic, unless memory runs out. The proofs take it from Stet that a parallel loop gives a plain loop's
@@ -144,12 +158,14 @@ Only tested:
   for a cell that fills it.
 - **Which error a refused call gives,** and that a stretch is as long as it can be.
 - **That a pixel or a cell out of range panics.** That's checked at run time, on every call.
-- **That the rest of `Grid.new`, `paint` and `sources` doesn't panic on valid input.** Indexes and
-  integer arithmetic that the compiler can't prove safe are checked at run time.
+- **That the rest of `Grid.new`, `paint` and `sources`, and a summary's calls, don't panic on valid
+  input.** Indexes and integer arithmetic that the compiler can't prove safe are checked at run time.
+- **That a summary's memory doesn't grow with its frames,** by test/long_run.stet.
 - **That a tiny grid doesn't cost a giant one,** by painting a cell of 1 unit inside one of 2^60. The
   times above are measured, and no test limits them.
 
-The tests compare peaks, averages and sources with a plain model that shares no code with the
-package. They check every pixel of random scenes, including crowded ones, long ones and ones with
-cells up to 2^57 units wide, and of scenes where 300 grids cross one row. test/full_size.stet checks
-about 100 pixels of each full-size picture against the same model.
+The tests compare peaks, troughs, averages and sources with a plain model that shares no code with
+the package. They check every pixel of random scenes, including crowded ones, long ones and ones with
+cells up to 2^57 units wide, and of scenes where 300 grids cross one row. They compare summaries of
+random runs with it after every frame. test/full_size.stet checks about 100 pixels of each full-size
+picture and summary against the same model.
