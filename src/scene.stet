@@ -1,9 +1,9 @@
 // A set of grids, with the ground already divided among them.
 
-part laws, sources, proofs/laws, proofs/scene
+part gauge, laws, sources, proofs/laws, proofs/scene
 
 import ./average
-import ./grid { Grid, dry_mark }
+import ./grid { CellAxis, Grid, dry_mark }
 import ./mean { Measure, column_sum, columns_sum, is_shown, mean_of, tile_sum, total, waterless }
 import ./peak { Direction }
 import ./picture { Picture, Pixel, pixel_of, uncovered_mark }

@@ -95,7 +95,7 @@ pub fn coast(sea_cells: [F32?], harbor_cells: [F32?] = []) -> Scene {
   Scene.new(grids)
 }
 
-fn grid_of(layout: Layout, cells: [F32?]) -> Grid {
+pub fn grid_of(layout: Layout, cells: [F32?]) -> Grid {
   Grid.new(layout, cells.map(cell => cell else -99.0), cells.map(cell => cell is none))
 }
 

@@ -1,0 +1,97 @@
+import wavegrids { Grid, Layout, Scene }
+import ./samples { grid_of, row_of }
+
+const sea_layout = Layout { x: 0, y: 0, cell_width: 4, cell_height: 4, columns: 2, rows: 2 }
+const harbor_layout = Layout { x: 4, y: 4, cell_width: 2, cell_height: 2, columns: 2, rows: 2 }
+
+fn sea() -> Grid { grid_of(sea_layout, [0.0, 4.0, 8.0, 20.0]) }
+
+fn harbor() -> Grid { grid_of(harbor_layout, [1.0, 2.0, 3.0, 4.0]) }
+
+fn dry_harbor() -> Grid { grid_of(harbor_layout, [none, none, none, none]) }
+
+test "a reading blends the four cells whose centers surround it" {
+  scene = Scene.new([sea()])
+  expect scene.reading_at(2, 2) == :water(0.0)
+  expect scene.reading_at(6, 6) == :water(20.0)
+  expect scene.reading_at(3, 2) == :water(1.0)
+  expect scene.reading_at(4, 4) == :water(8.0)
+  expect scene.reading_at(3, 5) == :water(8.5)
+}
+
+test "beyond the outermost centers, the slope isn't carried on" {
+  scene = Scene.new([sea()])
+  expect scene.reading_at(0, 0) == :water(0.0)
+  expect scene.reading_at(7, 0) == :water(4.0)
+  expect scene.reading_at(0, 4) == :water(4.0)
+  expect scene.reading_at(5, 7) == :water(17.0)
+}
+
+test "a point that no grid covers is uncovered" {
+  (x, y) = each((8, 0), (0, 8), (-1, 3))
+  expect Scene.new([sea()]).reading_at(x, y) == :uncovered
+  expect Scene.new([]).reading_at(0, 0) == :uncovered
+}
+
+test "a center can fall on a half unit" {
+  layout = Layout { x: -3, y: -1, cell_width: 3, cell_height: 5, columns: 2, rows: 1 }
+  scene = Scene.new([grid_of(layout, [0.0, 6.0])])
+  expect scene.reading_at(-1, 3) == :water(1.0)
+  expect scene.reading_at(0, 0) == :water(3.0)
+  expect scene.reading_at(1, -1) == :water(5.0)
+  expect scene.reading_at(2, 0) == :water(6.0)
+}
+
+test "a reading comes from the finest grid, in either order" {
+  scene = Scene.new(if each(true, false) { [sea(), harbor()] } else { [harbor(), sea()] })
+  expect scene.reading_at(6, 6) == :water(2.5)
+  expect scene.reading_at(7, 6) == :water(3.0)
+  expect scene.reading_at(4, 4) == :water(1.0)
+  expect scene.reading_at(4, 1) == :water(2.0)
+}
+
+test "a reading is dry where the finest grid is, even over coarse water" {
+  scene = Scene.new(if each(true, false) { [sea(), dry_harbor()] } else { [dry_harbor(), sea()] })
+  expect scene.reading_at(6, 6) == :dry
+  expect scene.reading_at(4, 1) == :water(2.0)
+}
+
+test "a reading doesn't reach into the next grid" {
+  scene = Scene.new([row_of(0, 4, [1.0]), row_of(4, 4, [9.0])])
+  expect scene.reading_at(3, 2) == :water(1.0)
+  expect scene.reading_at(4, 2) == :water(9.0)
+}
+
+test "cells can be 2^60 wide, and any point can be read" {
+  size = 1 << 60
+  layout = Layout { x: -size, y: -size, cell_width: size, cell_height: size, columns: 2, rows: 2 }
+  scene = Scene.new([grid_of(layout, [0.0, 4.0, 8.0, 20.0])])
+  expect scene.reading_at(0, 0) == :water(8.0)
+  expect scene.reading_at(Int.min_value(), Int.min_value()) == :uncovered
+  expect scene.reading_at(Int.max_value(), Int.max_value()) == :uncovered
+
+  level = each(F32(0.1), F32.max_value(), F32.min_value())
+  calm = Scene.new([Grid.new(layout, [level; 4], [false; 4])])
+  expect calm.reading_at(12345, -1) == :water(level)
+}
+
+test "a grid can reach either end of the numbers, with a cell as large as they allow" {
+  (least, most) = (Int.min_value(), Int.max_value())
+  low = Layout { x: least, y: least, cell_width: most, cell_height: most, columns: 1, rows: 1 }
+  scene = Scene.new([grid_of(low, [1.0]), grid_of(Layout { ..low, x: 0, y: 0 }, [2.0])])
+  expect scene.reading_at(least, least) == :water(1.0)
+  expect scene.reading_at(-2, -2) == :water(1.0)
+  expect scene.reading_at(-1, -1) == :uncovered
+  expect scene.reading_at(most - 1, most - 1) == :water(2.0)
+  expect scene.reading_at(most, most - 1) == :uncovered
+}
+
+test "a dry neighbor is left out, and isn't water of height zero or of what it stores" {
+  scene = Scene.new([grid_of(sea_layout, [0.0, 4.0, 8.0, none])])
+  expect scene.reading_at(3, 3) == :water(2.4)
+  expect scene.reading_at(6, 3) == :water(4.0)
+  expect scene.reading_at(4, 4) == :dry
+
+  pond = Scene.new([grid_of(sea_layout, [none, none, none, 20.0])])
+  expect pond.reading_at(4, 4) == :water(20.0)
+}
