@@ -3,7 +3,8 @@
 part of scene
 
 // Returns the bilinear blend of the four cells whose centers surround a point, in the grid that
-// owns it. A dry neighbor is left out, and the other cells' weights are scaled up.
+// owns it. A neighbor that's dry, or that finer grids hide completely, is left out, and the other
+// cells' weights are scaled up.
 pub fn Scene.reading_at(self, x: Int, y: Int) -> Pixel {
   owner = @tiles.first_where(tile => tile.x.has(x) and tile.y.has(y)) else return :uncovered
   grid = @grids[owner.grid]
@@ -15,6 +16,9 @@ pub fn Scene.reading_at(self, x: Int, y: Int) -> Pixel {
   for row in rows {
     for column in columns {
       height = grid.height_at(column.cell, row.cell) else continue
+      (x_span, y_span) = (grid.x.span_of(column.cell), grid.y.span_of(row.cell))
+      if not owns_any_of(@tiles, owner, x_span, y_span) { continue }
+
       weight = column.weight * row.weight
       sum += F64(height) * weight
       weights += weight
@@ -24,6 +28,12 @@ pub fn Scene.reading_at(self, x: Int, y: Int) -> Pixel {
 
   // A reading has to stay among its heights, however the sums round.
   :water(F32(sum / weights).clamp(lowest, highest))
+}
+
+// Returns whether a tile's grid owns any of a rectangle. That tile is tried first, since it usually
+// has some of a nearby one, and then the others needn't be searched.
+fn owns_any_of(tiles: [Tile], near: Tile, x: Span, y: Span) -> Bool {
+  near.meets(x, y) or tiles.any(tile => tile.grid == near.grid and tile.meets(x, y))
 }
 
 // A column or a row of cells, and its weight in a blend.

@@ -38,6 +38,11 @@ fn CellAxis.new(start: Int, cell_size: Int, count: Int) -> CellAxis {
   CellAxis { ground: Span { start, end }, cell_size }
 }
 
+pub fn CellAxis.span_of(self, cell: Int) -> Span {
+  start = @ground.start + cell * @cell_size
+  Span { start, end: start + @cell_size }
+}
+
 spec fn CellAxis.is_line_of(self, start: Int, cell_size: Int, count: Int) -> Bool {
   count > 0
     and cell_size * count <= Int.max_value()

@@ -136,6 +136,11 @@ fn Tiling.add_band(edit self, band: Span, stretches: [Stretch]) {
 
 pub fn Tile.stretch(self) -> Stretch { Stretch { grid: @grid, x: @x } }
 
+// Returns whether the tile has some ground in a rectangle.
+pub fn Tile.meets(self, x: Span, y: Span) -> Bool {
+  not @x.overlap(x).is_empty() and not @y.overlap(y).is_empty()
+}
+
 pub spec fn covers(footprint: Footprint, x: Int, y: Int) -> Bool {
   footprint.x.start <= x < footprint.x.end and footprint.y.start <= y < footprint.y.end
 }

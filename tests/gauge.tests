@@ -95,3 +95,21 @@ test "a dry neighbor is left out, and isn't water of height zero or of what it s
   pond = Scene.new([grid_of(sea_layout, [none, none, none, 20.0])])
   expect pond.reading_at(4, 4) == :water(20.0)
 }
+
+test "a neighbor that a finer grid hides is left out, whether that grid is wet or dry" {
+  scene = Scene.new([sea(), if each(true, false) { harbor() } else { dry_harbor() }])
+  expect scene.reading_at(3, 3) == :water(2.4)
+  expect scene.reading_at(6, 3) == :water(4.0)
+}
+
+// The rest of the sea's last cell, if there is any, is the unit at (7, 7).
+test "several grids can hide a neighbor together, but one unit of its own keeps it in the blend" {
+  left = Layout { x: 4, y: 4, cell_width: 3, cell_height: 4, columns: 1, rows: 1 }
+  right = Layout { x: 7, y: 4, cell_width: 1, cell_height: 3, columns: 1, rows: 1 }
+  partly = Scene.new([sea(), grid_of(left, [1.0]), grid_of(right, [1.0])])
+  expect partly.reading_at(3, 3) == :water(3.5)
+
+  taller = Layout { ..right, cell_height: 4 }
+  wholly = Scene.new([sea(), grid_of(left, [1.0]), grid_of(taller, [1.0])])
+  expect wholly.reading_at(3, 3) == :water(2.4)
+}
