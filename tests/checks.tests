@@ -1,6 +1,6 @@
 // Compares the package's answers with the model's.
 
-import wavegrids { Pixel, Source, Viewport }
+import wavegrids { Mode, Pixel, Source, Viewport }
 import ./model { Cell, Part, RawGrid }
 import ./samples { scene_of }
 
@@ -42,6 +42,25 @@ pub fn expect_pictures(grids: [RawGrid], view: Viewport, parts_of: fn(Int, Int) 
       expect troughs.at(column, row) == model.trough(parts)
       expect_mean(averages.at(column, row), parts)
       expect_sources(scene.sources(view, column, row), parts)
+    }
+  }
+}
+
+// Checks the reading at each corner of a viewport's pixels.
+pub fn expect_readings(grids: [RawGrid], view: Viewport) {
+  scene = scene_of(grids)
+  for row in 0..=view.rows {
+    for column in 0..=view.columns {
+      x = view.x + column * view.width / view.columns
+      y = view.y + row * view.height / view.rows
+      reading = scene.reading_at(x, y)
+      expect_mean(reading, model.parts_at(grids, x, y))
+
+      unit = Viewport { x, y, width: 1, height: 1, columns: 1, rows: 1 }
+      for mode in Mode.all {
+        pixel = scene.paint(unit, mode).at(0, 0)
+        expect pixel == reading or (pixel is :water(_) and reading is :water(_))
+      }
     }
   }
 }

@@ -2,12 +2,13 @@
 
 import random
 import wavegrids { Layout, Viewport }
-import ./checks { expect_pictures }
+import ./checks { expect_pictures, expect_readings }
 import ./model { RawGrid }
 import ./samples { any_cells, scene_of }
 
 fn expect_model(grids: [RawGrid], view: Viewport) {
   expect_pictures(grids, view, (column, row) => model.parts_of(grids, view, column, row))
+  expect_readings(grids, view)
 }
 
 // A grid of up to `size` units each way, whose corner is in a `width` by `height` rectangle.

@@ -3,7 +3,7 @@
 
 import random
 import wavegrids { Layout, Mode, Scene, Viewport }
-import ./checks { expect_pictures }
+import ./checks { expect_pictures, expect_readings }
 import ./model { RawGrid }
 import ./samples { any_cells, any_grids, any_view, pixels_of, row_of, scene_of }
 
@@ -110,6 +110,7 @@ test "huge cells and pixels needn't share a unit, or be near each other in size"
   }
 
   expect_pictures(grids, view, (column, row) => model.parts_of_large(grids, view, column, row))
+  expect_readings(grids, view)
 }
 
 // Most are near 2^exponent, so that they matter to each other's sums.
@@ -129,4 +130,5 @@ test "heights can be of any size and sign that an F32 holds" (seed: u64) {
 
   view = any_view(edit rng)
   expect_pictures(grids, view, (column, row) => model.parts_of(grids, view, column, row))
+  expect_readings(grids, view)
 }

@@ -1,5 +1,7 @@
-import wavegrids { Grid, Layout, Scene }
-import ./samples { grid_of, row_of }
+import random
+import wavegrids { Grid, Layout, Scene, Viewport }
+import ./checks { expect_readings }
+import ./samples { any_grids, grid_of, row_of, scene_of }
 
 const sea_layout = Layout { x: 0, y: 0, cell_width: 4, cell_height: 4, columns: 2, rows: 2 }
 const harbor_layout = Layout { x: 4, y: 4, cell_width: 2, cell_height: 2, columns: 2, rows: 2 }
@@ -112,4 +114,27 @@ test "several grids can hide a neighbor together, but one unit of its own keeps 
   taller = Layout { ..right, cell_height: 4 }
   wholly = Scene.new([sea(), grid_of(left, [1.0]), grid_of(taller, [1.0])])
   expect wholly.reading_at(3, 3) == :water(2.4)
+}
+
+// This has a pixel for each unit that `any_grids` can cover, and some beyond.
+const everywhere = Viewport { x: -13, y: -13, width: 37, height: 37, columns: 37, rows: 37 }
+
+test "every point reads as the model says, and is water just where a picture is" (seed: u64) {
+  var rng = random.new(seed)
+  expect_readings(any_grids(edit rng), everywhere)
+}
+
+test "level water reads exactly its level" (seed: u64, level: F32) {
+  if not level.is_finite() { return }
+
+  var rng = random.new(seed)
+  var grids = any_grids(edit rng)
+  for edit raw in grids { raw.heights.fill(level) }
+
+  scene = scene_of(grids)
+  for y in everywhere.y..everywhere.y + everywhere.height {
+    for x in everywhere.x..everywhere.x + everywhere.width {
+      if scene.reading_at(x, y) is :water(height) { expect height == level }
+    }
+  }
 }

@@ -73,13 +73,17 @@ fn parts_in(
   }
 
   parts = areas.map((cell, area) => {
-    raw = grids[cell.grid]
-    i = cell.row * raw.layout.columns + cell.column
-    height: F32? = if raw.dry[i] { none } else { raw.heights[i] }
-    Part { cell, height, share: F64(area) / F64(i128(view.width) * view.height) }
+    share = F64(area) / F64(i128(view.width) * view.height)
+    Part { cell, height: height_of(grids, cell), share }
   })
 
   parts.sorted_by(each => (each.cell.grid, each.cell.row, each.cell.column))
+}
+
+fn height_of(grids: [RawGrid], cell: Cell) -> F32? {
+  raw = grids[cell.grid]
+  i = cell.row * raw.layout.columns + cell.column
+  if raw.dry[i] { none } else { raw.heights[i] }
 }
 
 // Returns each unit that a pixel overlaps, and by how much, in units of 1 / pixels.
@@ -148,6 +152,48 @@ pub fn mean(parts: [Part]) -> F64? {
   }
 
   if area > 0.0 { volume / area } else { none }
+}
+
+// Returns the cells that a reading is the mean of, with each one's bilinear weight as its share.
+pub fn parts_at(grids: [RawGrid], x: Int, y: Int) -> List<Part> {
+  own = cell_at(grids, x, y) else return []
+  if height_of(grids, own) is none { return [Part { cell: own, height: none, share: 1.0 }] }
+
+  at = grids[own.grid].layout
+  var parts = List<Part>()
+  for (row, tall) in weights_at(y - at.y, at.cell_height, at.rows) {
+    for (column, wide) in weights_at(x - at.x, at.cell_width, at.columns) {
+      cell = Cell { grid: own.grid, row, column }
+      if is_hidden(grids, cell) { continue }
+      parts.push(Part { cell, height: height_of(grids, cell), share: wide * tall })
+    }
+  }
+
+  parts
+}
+
+// A cell's weight falls in a straight line from 1 at its center to 0 at the next. A point beyond
+// the outermost center is moved onto it. Distances are in half units.
+fn weights_at(point: Int, cell_size: Int, cells: Int) -> List<(Int, F64)> {
+  centers = List.filled_by(cells, cell => (2 * i128(cell) + 1) * cell_size)
+  at = min(max(2 * i128(point), centers[0]), centers[cells - 1])
+  spacing = 2 * i128(cell_size)
+
+  var weights = List<(Int, F64)>()
+  for cell, center in centers {
+    distance = max(at - center, center - at)
+    if distance < spacing { weights.push((cell, F64(spacing - distance) / F64(spacing))) }
+  }
+
+  weights
+}
+
+// A hidden cell doesn't even contribute to a pixel that shows just its own ground.
+fn is_hidden(grids: [RawGrid], cell: Cell) -> Bool {
+  at = grids[cell.grid].layout
+  (x, y) = (at.x + cell.column * at.cell_width, at.y + cell.row * at.cell_height)
+  view = Viewport { x, y, width: at.cell_width, height: at.cell_height, columns: 1, rows: 1 }
+  parts_of_large(grids, view, 0, 0).all(each => each.cell != cell)
 }
 
 // The cells under one pixel in one frame.
