@@ -1,9 +1,9 @@
 // Times the package on scenes of a real size, and checks a sample of each picture's pixels against
 // the cells that are listed for them. It checks such lists, and the pixels again, against the
-// model.
+// model. It times and checks gauge readings too.
 
 import random
-import wavegrids { Band, Grid, Layout, Mode, Picture, Scene, Source, Summary, Viewport }
+import wavegrids { Band, Grid, Layout, Mode, Picture, Pixel, Scene, Source, Summary, Viewport }
 import /tests/model { Cell, RawGrid, Sighting }
 
 const calm = Band { low: -9.0, high: 9.0 }
@@ -137,6 +137,45 @@ fn is_same(source: Source, expected: model.Part) -> Bool {
     and source.share == expected.share
 }
 
+// Times readings against listing the sources of one unit at the same points, and checks them
+// against the model. Half the points are just outside a grid's corner, where neighbors can be
+// hidden.
+fn try_readings(edit rng: random.Rng, grids: [RawGrid], scene: Scene) {
+  var points = List<(Int, Int)>()
+  for _ in 0..200 {
+    at = grids[rng.below(grids.size)].layout
+    (width, height) = (at.columns * at.cell_width, at.rows * at.cell_height)
+    points.push((at.x + rng.below(width), at.y + rng.below(height)))
+    points.push((at.x - 1, at.y + rng.below(8)))
+  }
+
+  // Both read the same cells, so in a single round the first would warm the cache for the second.
+  var reading = 1h, listing = 1h, readings = List<Pixel>()
+  for _ in 0..5 {
+    start = Clock.monotonic()
+    readings = points.map(((x, y)) => scene.reading_at(x, y))
+    middle = Clock.monotonic()
+    for (x, y) in points {
+      _ = scene.sources(Viewport { x, y, width: 1, height: 1, columns: 1, rows: 1 }, 0, 0)
+    }
+
+    (reading, listing) = (min(reading, middle - start), min(listing, Clock.monotonic() - middle))
+  }
+
+  Console.print("  {points.size} readings: {reading}, and their sources: {listing}")
+
+  for i, (x, y) in points {
+    if not is_mean(readings[i], model.parts_at(grids, x, y)) {
+      panic("the reading at ({x}, {y}) disagrees with the model")
+    }
+  }
+}
+
+fn is_mean(reading: Pixel, parts: [model.Part]) -> Bool {
+  mean = model.mean(parts) else return reading == model.peak(parts)
+  reading is :water(height) and (F64(height) - mean).abs() < 1e-6
+}
+
 fn try_scene(edit rng: random.Rng, name: Str, raw_grids: [RawGrid], views: [(Str, Viewport)]) {
   grids = raw_grids.map(raw => Grid.new(raw.layout, raw.heights, raw.dry))
   start = Clock.monotonic()
@@ -148,6 +187,8 @@ fn try_scene(edit rng: random.Rng, name: Str, raw_grids: [RawGrid], views: [(Str
     time_summary(view_name, scene, view)
     check_view(edit rng, raw_grids, scene, view)
   }
+
+  try_readings(edit rng, raw_grids, scene)
 }
 
 fn main() {
