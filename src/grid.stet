@@ -63,6 +63,7 @@ pub type Grid {
 }
   claim @x.is_line_of(@layout.x, @layout.cell_width, @layout.columns)
   claim @y.is_line_of(@layout.y, @layout.cell_height, @layout.rows)
+  claim @cells.size == @layout.columns * @layout.rows
   claim every cell in @cells { dry_mark <= cell < F32.infinity() }
 
 // Both lists go row by row. A dry cell's height is discarded, so it can be anything, even NaN.
@@ -127,6 +128,7 @@ fn water(cell: F32) -> F32? {
 pub fn Grid.height_at(self, column: Int, row: Int) -> F32? {
   require 0 <= column < @layout.columns, 0 <= row < @layout.rows
   claim identical(result, @water_at(column, row))
+  claim never panics
 
   water(@cells[row * @layout.columns + column])
 }

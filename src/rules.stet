@@ -100,3 +100,52 @@ pub spec fn is_trough(pixel: Pixel, grids: [Grid], spot: Spot) -> Bool {
     :dry | :uncovered => is_peak(pixel, grids, spot)
   }
 }
+
+// A cell is hidden if finer grids cover all of its ground.
+pub spec fn is_hidden(grids: [Grid], cell: Cell) -> Bool {
+  opaque
+  every x: Int {
+    every y: Int {
+      not (owns(grids, cell.grid, x, y) and is_in(grids[cell.grid].layout, cell, x, y))
+    }
+  }
+}
+
+// Along one axis, whether a cell's center is less than one cell from a point that's `offset` from
+// its grid's edge. Both sides are doubled, since a center can fall on a half unit.
+pub spec fn is_near(cell_size: Int, cells: Int, cell: Int, offset: Int) -> Bool {
+  0 <= cell < cells and (2 * cell - 1) * cell_size < 2 * offset < (2 * cell + 3) * cell_size
+}
+
+// A reading blends the wet cells around its point that aren't hidden, in the grid that owns it.
+pub spec fn is_blended(grids: [Grid], cell: Cell, x: Int, y: Int) -> Bool {
+  if not owns(grids, cell.grid, x, y) { return false }
+  layout = grids[cell.grid].layout
+  is_near(layout.cell_width, layout.columns, cell.column, x - layout.x)
+    and is_near(layout.cell_height, layout.rows, cell.row, y - layout.y)
+    and water_in(grids, cell) is not none
+    and not is_hidden(grids, cell)
+}
+
+// The reading is water, dry or uncovered as the cell that owns its point is.
+pub spec fn is_like_its_cell(reading: Pixel, grids: [Grid], x: Int, y: Int) -> Bool {
+  if reading is :uncovered {
+    return every grid in grids { not covers(grid.layout, x, y) }
+  }
+
+  any cell: Cell {
+    owns(grids, cell.grid, x, y)
+      and is_in(grids[cell.grid].layout, cell, x, y)
+      and (water_in(grids, cell) is none) == (reading is :dry)
+  }
+}
+
+// The height is no lower than one of the cells that are blended, and no higher than another.
+pub spec fn is_among_blended(height: F32, grids: [Grid], x: Int, y: Int) -> Bool {
+  (any cell: Cell {
+    is_blended(grids, cell, x, y) and water_in(grids, cell) is some(low) and low <= height
+  })
+    and any cell: Cell {
+      is_blended(grids, cell, x, y) and water_in(grids, cell) is some(high) and height <= high
+    }
+}

@@ -1,6 +1,6 @@
 // A set of grids, with the ground already divided among them.
 
-part gauge, laws, sources, proofs/laws, proofs/scene
+part gauge, laws, sources, proofs/gauge, proofs/laws, proofs/scene
 
 import ./average
 import ./grid { CellAxis, Grid, dry_mark }
@@ -10,7 +10,10 @@ import ./picture { Picture, Pixel, pixel_of, uncovered_mark }
 import ./proofs/under {
   Place, are_tiles_of, is_under, is_under_any, stored_in, under_is_contributing,
 }
-import ./rules { Cell, Spot, contributes, covers, is_peak, is_trough, owns, water_in }
+import ./rules {
+  Cell, Spot, contributes, covers, is_among_blended, is_blended, is_hidden, is_in, is_like_its_cell,
+  is_near, is_peak, is_trough, owns, water_in,
+}
 import ./span { Span }
 import ./stepping { Run, Walk, cell_in_run, cells_in_walk, run_is_inside, run_under }
 import ./stretches { Footprint, Stretch, are_in_order, hold }
