@@ -1,4 +1,4 @@
-// What must never happen to an average, whatever formula it's worked out by.
+// What must never happen to an average or a reading, whatever formula it's worked out by.
 
 part of scene
 
@@ -66,4 +66,35 @@ pub proof fn other_cells_have_no_say(
     prove footprints_of(a) == footprints_of(b)
     same_mean(one, other, place)
   }
+}
+
+// A gauge never disagrees with a picture of its unit of ground about whether there's water. An
+// average is only proved to agree where there's none.
+pub proof fn reading_agrees_with_picture(scene: Scene, x: Int, y: Int, mode: Mode) {
+  spec view = Viewport { x, y, width: 1, height: 1, columns: 1, rows: 1 }
+
+  require is_valid(view)
+
+  claim if scene.paint(view, mode) returns picture {
+    match scene.reading_at(x, y) {
+      :water(_) => mode is :average or picture.at(0, 0) is :water(_)
+      :dry => picture.at(0, 0) is :dry
+      :uncovered => picture.at(0, 0) is :uncovered
+    }
+  }
+
+  spot = Spot { view, column: 0, row: 0 }
+  prove every cell: Cell {
+    contributes(scene.grids, cell, spot) == is_own_cell(scene.grids, cell, x, y)
+  } by {
+    prove shows(spot, x, y)
+  }
+
+  prove every a: Cell {
+    every b: Cell {
+      if is_own_cell(scene.grids, a, x, y) and is_own_cell(scene.grids, b, x, y) { a == b }
+    }
+  }
+
+  if scene.reading_at(x, y) is not :water(_) { no_water_comes_from_nowhere(scene, view, 0, 0) }
 }

@@ -101,13 +101,16 @@ pub spec fn is_trough(pixel: Pixel, grids: [Grid], spot: Spot) -> Bool {
   }
 }
 
+// The point is in the cell, and no finer grid covers it.
+pub spec fn is_own_cell(grids: [Grid], cell: Cell, x: Int, y: Int) -> Bool {
+  owns(grids, cell.grid, x, y) and is_in(grids[cell.grid].layout, cell, x, y)
+}
+
 // A cell is hidden if finer grids cover all of its ground.
 pub spec fn is_hidden(grids: [Grid], cell: Cell) -> Bool {
   opaque
   every x: Int {
-    every y: Int {
-      not (owns(grids, cell.grid, x, y) and is_in(grids[cell.grid].layout, cell, x, y))
-    }
+    every y: Int { not is_own_cell(grids, cell, x, y) }
   }
 }
 
@@ -134,9 +137,7 @@ pub spec fn is_like_its_cell(reading: Pixel, grids: [Grid], x: Int, y: Int) -> B
   }
 
   any cell: Cell {
-    owns(grids, cell.grid, x, y)
-      and is_in(grids[cell.grid].layout, cell, x, y)
-      and (water_in(grids, cell) is none) == (reading is :dry)
+    is_own_cell(grids, cell, x, y) and (water_in(grids, cell) is none) == (reading is :dry)
   }
 }
 
