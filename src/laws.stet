@@ -86,8 +86,6 @@ pub proof fn reading_agrees_with_picture(scene: Scene, x: Int, y: Int, mode: Mod
   spot = Spot { view, column: 0, row: 0 }
   prove every cell: Cell {
     contributes(scene.grids, cell, spot) == is_own_cell(scene.grids, cell, x, y)
-  } by {
-    prove shows(spot, x, y)
   }
 
   prove every a: Cell {

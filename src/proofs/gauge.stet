@@ -25,7 +25,7 @@ spec fn can_divide(sum: F64, weights: F64, terms: Int) -> Bool {
 proof fn term_keeps_quotient(sum: F64, weights: F64, terms: Int, height: F32, weight: F64) {
   require 0 <= terms < 4, can_divide(sum, weights, terms)
   require height.is_finite(), 0.0 <= weight <= 1.0, terms > 0 or weight >= 0.2
-  claim can_divide(sum + F64(height) * weight, weights + weight, terms + 1) by { cases terms }
+  claim can_divide(sum + F64(height) * weight, weights + weight, terms + 1)
 }
 
 proof fn hidden_has_no_tile(scene: Scene, cell: Cell) {
