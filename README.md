@@ -3,7 +3,8 @@
 A Stet package that draws overlapping simulation grids of different fineness into one picture of
 water heights. Each piece of ground comes from the finest grid that covers it, dry land stays out of
 the water's averages, peaks and troughs, and any pixel can be traced to the cells that produced it.
-No giant fine grid is ever built. A whole run of frames can be summed up as hazard maps.
+No giant fine grid is ever built. A gauge can be read at any point, and a whole run of frames can be
+summed up as hazard maps.
 
 Add it to a program with `stet add PATH_TO_THIS_FOLDER waves/wavegrids`, and then:
 
@@ -44,10 +45,29 @@ map and an arrival map of a moving wave. It saves five BMP files:
 | `picture.at(column, row)` | Returns `:water(height)`, `:dry` if no cell there is wet, or `:uncovered` if there are no cells. |
 | `picture.heights` | All the pixels, row by row, with minus infinity for dry and NaN for uncovered. |
 | `scene.sources(view, column, row)` | Lists the cells under a pixel, each with its height (none if it's dry) and its share of the pixel's area. A grid is named by its position in `scene.grids`. |
+| `scene.reading_at(x, y)` | Reads a gauge at any point, as described below. Like `picture.at`, it returns a `Pixel`. |
 | `scene.stretches(y)` | Lists which grid owns each stretch of one row of ground. |
 | `grid.height_at(column, row)` | Returns a cell's height, or none if it's dry. |
 
 Asking for a pixel or a cell that's out of range panics, as an index does.
+
+## Reading a gauge
+With the scene above:
+
+```stet
+Console.print("{scene.reading_at(3, 2)}")  // water(0.625), a quarter of the way from 0.5 to 1
+Console.print("{scene.reading_at(7, 1)}")  // water(4), as the harbor's dry cell is left out
+Console.print("{scene.reading_at(7, 2)}")  // dry
+Console.print("{scene.reading_at(8, 2)}")  // uncovered
+```
+
+- A point belongs to the grid and the cell that own the ground from x to x + 1 and from y to y + 1.
+  The reading is `:uncovered` if there's none, and `:dry` if that cell is dry.
+- Otherwise it's the bilinear blend, at exactly (x, y), of the four cells of that grid whose centers
+  surround the point. Beyond the outermost centers it uses just the outermost column or row. It
+  never reaches into another grid, so it can jump where the owner changes.
+- **A neighbor is left out if it's dry, or if finer grids hide all of it.** The other cells' weights
+  are then scaled up to make a whole. A neighbor that still owns any ground has its full weight.
 
 ## Summing up a run
 A `Summary` turns any number of frames into hazard maps. A frame is a scene and a time, which is any
@@ -115,6 +135,7 @@ view. `Grid.new` takes about 1.3 ns a cell. Two things get slow with very many g
   under 0.1 s with their edges on a shared lattice, or along a north-south coast.
 - Each call of `sources` or `stretches` looks through the whole scene. `sources` took 0.3 ms among
   10,000 grids and 12 ms among 100,000, so it suits a few pixels, and not a whole picture.
+  `reading_at` searches the scene too, and took a tenth to a half as long as `sources`.
 
 ## What's proved, and what's tested
 A cell *contributes* to a pixel if it has some ground under it that no finer grid covers.
@@ -135,6 +156,11 @@ Proved, for any grids and viewport, and for every call that returns:
   `:dry` or `:uncovered`, as a peak would be.
 - **Sources.** The list has each cell that contributes, once, in order and with its own height, and
   has no other.
+- **Readings.** Every point has one, with no overflow or panic. It's water, dry or uncovered just
+  where a peak or trough picture of that unit of ground is. Where it's dry or uncovered, so is an
+  average. Its height is never above the highest, or below the lowest, of the wet cells around it
+  that aren't hidden, so level water reads exactly its level. The code ends by clamping the blend to
+  that range, so this doesn't show that the blend is right.
 - **Summaries.** After any adding and combining, `summary.at` gives just the heights and times that
   are described above, from the cells that contribute in each frame. So dry land and hidden cells
   never give a height or an arrival. The highest and lowest pictures have those same heights.
@@ -154,6 +180,8 @@ Only tested:
   plus 5e-14 of the largest of them. So huge heights that cancel lose small ones: 1e20, 3 and -1e20
   average to 0. The error grows with the cells under a pixel: with a billion rows of them, level
   water can be off in its last bit.
+- **That a reading is the bilinear blend,** in which dry and hidden neighbors have no weight. Tests
+  hold it to the same error as an average.
 - **That a source's `share` is its fraction of the pixel,** which is above 0, at most 1, and exactly 1
   for a cell that fills it.
 - **Which error a refused call gives,** and that a stretch is as long as it can be.
@@ -166,6 +194,7 @@ Only tested:
 
 The tests compare peaks, troughs, averages and sources with a plain model that shares no code with
 the package. They check every pixel of random scenes, including crowded ones, long ones and ones with
-cells up to 2^57 units wide, and of scenes where 300 grids cross one row. They compare summaries of
-random runs with it after every frame. test/full_size.stet checks about 100 pixels of each full-size
-picture and summary against the same model.
+cells up to 2^57 units wide, and of scenes where 300 grids cross one row. They check readings at the
+pixels' corners in such scenes, and at every point of small ones. They compare summaries of random
+runs with it after every frame. test/full_size.stet checks about 100 pixels of each full-size picture
+and summary, and 400 readings of each scene, against the same model.
