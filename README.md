@@ -150,23 +150,27 @@ Proved, for any grids and viewport, and for every call that returns:
 - **Peaks.** `picture.at` is exactly the greatest wet height among the cells that contribute to that
   pixel. It's `:dry` if all of them are dry, and `:uncovered` if there are none.
 - **Troughs.** The same, with the least wet height. So they're dry or uncovered just where peaks are.
-- **Averages.** Each pixel matches the formula in src/mean.stet bit for bit. That weighs each wet cell
-  by the area that it owns, and adds nothing for a dry one. Changing the height or the dry flag of a
-  cell that doesn't contribute never changes the pixel. With no wet cell to contribute, the pixel is
-  `:dry` or `:uncovered`, as a peak would be.
-- **Sources.** The list has each cell that contributes, once, in order and with its own height, and
-  has no other.
+- **Averages.** Changing the height or the dry flag of a cell that doesn't contribute never changes
+  the pixel. With no wet cell to contribute, the pixel is `:dry` or `:uncovered`, as a peak would be.
+  Each pixel also matches the formula in src/mean.stet bit for bit. That formula follows the
+  painter's own steps, so it's only tested that it gives the mean by area.
+- **Sources.** The list has each cell that contributes, once and with its own height, and has no
+  other. It's in order of grid, then row, then column.
 - **Readings.** Every point has one, with no overflow or panic. It's water, dry or uncovered just
-  where a peak or trough picture of that unit of ground is. Where it's dry or uncovered, so is an
-  average. Its height is never above the highest, or below the lowest, of the wet cells around it
-  that aren't hidden, so level water reads exactly its level. The code ends by clamping the blend to
-  that range, so this doesn't show that the blend is right.
+  where a peak or trough picture of that unit of ground is. Where a reading is dry or uncovered, an
+  average of that unit is too.
+- **A reading's range.** It's never above the highest, or below the lowest, of the cells that it
+  should blend. Those are the ones whose centers surround the point, apart from any that's dry or
+  completely hidden. So level water reads exactly its level. The code clamps its answer to that
+  range, so this doesn't show that the blend is right.
 - **Summaries.** After any adding and combining, `summary.at` gives just the heights and times that
-  are described above, from the cells that contribute in each frame. So dry land and hidden cells
-  never give a height or an arrival. The highest and lowest pictures have those same heights.
+  are described above. A cell gives no height or arrival in a frame where it's dry or doesn't
+  contribute. The highest and lowest pictures have the same heights as `summary.at`.
 - **Order.** Two summaries of the same viewport, band and frames agree at every pixel, bit for bit,
-  whatever the order, the repeats or the splitting. More frames never lower a highest, raise a
-  lowest, or lose or delay an arrival (src/run_laws.stet).
+  whatever the order, the repeats or the splitting.
+- **More frames** never lower a highest, raise a lowest, or lose or delay an arrival
+  (src/run_laws.stet). They can remove a flooding: a quay shows none if the earliest frame has no
+  harbor grid yet, and so has coarse sea over it.
 - **A summary's refusals.** Exactly the valid viewports and bands are accepted. Combining is refused
   just when the viewports or bands differ, and then changes nothing.
 
@@ -176,12 +180,12 @@ result.
 
 Only tested:
 - **That an average shows water wherever a wet cell contributes, and is near the true mean.** With
-  heights of every size, tests find it among the heights under the pixel, and within one F32 rounding
-  plus 5e-14 of the largest of them. So huge heights that cancel lose small ones: 1e20, 3 and -1e20
-  average to 0. The error grows with the cells under a pixel: with a billion rows of them, level
-  water can be off in its last bit.
-- **That a reading is the bilinear blend,** in which dry and hidden neighbors have no weight. Tests
-  hold it to the same error as an average.
+  heights of every size, tests find that it's between the least and greatest under the pixel. Its
+  error is at most one F32 rounding, plus 5e-14 times the size of the largest. So huge heights that
+  cancel lose small ones: 1e20, 3 and -1e20 average to 0. The error grows with the cells under a
+  pixel: with a billion rows of them, level water can be off in its last bit.
+- **That a reading is the bilinear blend,** in which a neighbor that's dry or completely hidden has
+  no weight. Tests hold it to the same error as an average.
 - **That a source's `share` is its fraction of the pixel,** which is above 0, at most 1, and exactly 1
   for a cell that fills it.
 - **Which error a refused call gives,** and that a stretch is as long as it can be.
