@@ -54,6 +54,12 @@ test "water that draws back and returns isn't a flood" {
   expect summary.at(1, 0) == :dry
 }
 
+test "a harbor that ran dry doesn't look like a calm sea" {
+  (water, land) = (coast([0.0, 0.0]), coast([none, none]))
+  drained = summary_of(wide_view, [(0, water), (60, land)])
+  expect drained.at(0, 0) != summary_of(wide_view, [(0, water), (60, water)]).at(0, 0)
+}
+
 test "ground that was uncovered, or dry only at the same time, hasn't flooded" {
   (bare, land, water) = (Scene.new([]), coast([none, none]), coast([1.0, 1.0]))
   after_bare = summary_of(wide_view, [(0, bare), (10, water)])
