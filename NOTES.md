@@ -16,6 +16,7 @@
 9. A summary keeps no frame's cells, so thousands of frames need about the memory of one.
 10. A gauge reading is water, dry or uncovered just where a picture of that one unit of ground is.
 11. A gauge reading is never above the highest of the heights that it blends, or below the lowest. So level water reads exactly its level.
+12. A pixel that was ever water has a dry time just when some frame showed it dry, and it's the earliest such time, however I order, repeat, split or combine the frames.
 
 ## Other rules
 - A grid with no cells is refused, and a scene with no grids paints every pixel as uncovered.

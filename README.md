@@ -97,6 +97,10 @@ if summary.at(1, 0) is :water(wave) {
 | `highest`, `lowest` | The greatest or least wet `height` that contributed in any frame, and the earliest `time` it was reached. Zero and minus zero are equal, and both are given as zero. |
 | `arrival` | The earliest time when a wet cell that contributed was strictly above or below the band, if there was one. |
 | `flooding` | The earliest time when the pixel was water, but only if it was dry at a strictly earlier time. Uncovered isn't dry. One wet cell makes a pixel water, so a pixel that's partly sea from the start never floods. |
+| `dry_time` | The earliest time when the pixel was dry, if it ever was, before or after it was water. Dry means as in a picture of that frame, so uncovered and partly wet don't count. |
+
+**A dry time with no flooding can mean either a harbor that drained, or a quay whose grid came
+late,** so that coarse sea lay over it at first. The frames can't always tell them apart.
 
 **Warning: each frame is judged by its own grids.** A coarse cell counts wherever nothing finer
 covers it in that frame, even if another frame has a finer grid there. So when a harbor's grid is
@@ -125,7 +129,7 @@ test/full_size.stet measures these. They're from four cores of a Xeon server.
 
 A trough takes about as long as a peak. Adding a frame to a summary takes 2 to 3.5 times as long as
 painting its peaks. Both share out the work in strips of 16 rows of pixels, so a viewport with very
-few rows can't keep every core busy. A summary takes 48 bytes a pixel, however many frames it has.
+few rows can't keep every core busy. A summary takes 56 bytes a pixel, however many frames it has.
 test/long_run.stet peaks at about 18 MB after 10 frames, and the same after 1,000.
 
 A cell or a picture's pixel takes 4 bytes, and painting never reads a cell that's hidden or out of

@@ -21,13 +21,14 @@ pub data Wave {
   lowest: Reading,
   arrival: Int?,   // When some water was first outside the calm band.
   flooding: Int?,  // When the pixel was first water, if it was dry before that.
+  dry_time: Int?,  // When the pixel was first dry, before or after it was water.
 }
 
 // A pixel that was never water is `dry` if any frame covered it, and otherwise `uncovered`.
 pub type Hazard = water(Wave) | dry | uncovered
 
 // Stands for a time that hasn't come. A frame can have this time too, so it's never tested for,
-// and the heights say what has happened.
+// and the heights and `has_been_dry` say what has happened.
 const no_time = Int.max_value()
 
 // There's one for every pixel, so it uses a picture's marks, which take less room than optionals.
@@ -40,6 +41,7 @@ pub type Record {
   first_outside: Int = no_time,
   first_wet: Int = no_time,
   first_dry: Int = no_time,
+  has_been_dry: Bool = false,
 }
 
 // The record of no frames.
@@ -48,7 +50,9 @@ pub fn Record.new() -> Record { Record {} }
 // The record of one frame, from a pixel of its peak picture and of its trough picture.
 pub inline fn Record.of(peak: F32, trough: F32, time: Int, band: Band) -> Record {
   if peak.is_nan() { return Record {} }
-  if peak == dry_mark { return Record { highest: dry_mark, first_dry: time } }
+  if peak == dry_mark {
+    return Record { highest: dry_mark, first_dry: time, has_been_dry: true }
+  }
 
   Record {
     highest: unsigned_zero(peak),
@@ -81,6 +85,7 @@ pub inline fn Record.merge(edit self, other: Record) {
   @first_outside = min(@first_outside, other.first_outside)
   @first_wet = min(@first_wet, other.first_wet)
   @first_dry = min(@first_dry, other.first_dry)
+  @has_been_dry = @has_been_dry or other.has_been_dry
 }
 
 pub fn Record.hazard(self, band: Band) -> Hazard {
@@ -92,6 +97,7 @@ pub fn Record.hazard(self, band: Band) -> Hazard {
     lowest: Reading { height: @lowest, time: @lowest_time },
     arrival: if band.holds(@lowest, @highest) { none } else { @first_outside },
     flooding: if @first_dry < @first_wet { @first_wet } else { none },
+    dry_time: if @has_been_dry { @first_dry } else { none },
   })
 }
 

@@ -82,6 +82,12 @@ pub spec fn is_flooding(flooding: Int?, frames: [Snapshot], spot: Spot) -> Bool 
   }
 }
 
+pub spec fn is_dry_time(dry_time: Int?, frames: [Snapshot], spot: Spot) -> Bool {
+  (every time: Int {
+    if was_dry(time, frames, spot) { dry_time is some(first) and first <= time }
+  }) and if dry_time is some(first) { was_dry(first, frames, spot) }
+}
+
 // All that a summary says of a pixel is what these frames showed there.
 pub spec fn is_hazard(hazard: Hazard, frames: [Snapshot], spot: Spot, band: Band) -> Bool {
   match hazard {
@@ -89,6 +95,7 @@ pub spec fn is_hazard(hazard: Hazard, frames: [Snapshot], spot: Spot, band: Band
       and is_lowest(wave.lowest, frames, spot)
       and is_arrival(wave.arrival, frames, spot, band)
       and is_flooding(wave.flooding, frames, spot)
+      and is_dry_time(wave.dry_time, frames, spot)
       and not identical(wave.highest.height, -0.0)
       and not identical(wave.lowest.height, -0.0)
     :dry => was_never_water(frames, spot) and any time: Int { was_dry(time, frames, spot) }

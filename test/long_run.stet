@@ -35,6 +35,7 @@ fn main() {
     lowest: Reading { height: 1.0, time: 1 },
     arrival: 501,
     flooding: 1,
+    dry_time: 0,
   })
 
   for row in 0..view.rows {

@@ -213,13 +213,14 @@ pub fn hazard(sightings: [Sighting], band: Band) -> Hazard {
   lowest = wet.min_by(each => each.height) else return :dry
   outside = wet.filter(each => each.height > band.high or each.height < band.low)
   first_wet = wet.min_by(each => each.time) else return :dry
-  was_dry = sightings.any(each => each.time < first_wet.time and peak(each.parts) == :dry)
+  dry_times = sightings.filter(each => peak(each.parts) == :dry).map(each => each.time)
 
   :water(Wave {
     highest: first_at(wet, highest.height),
     lowest: first_at(wet, lowest.height),
     arrival: outside.map(each => each.time).min(),
-    flooding: if was_dry { first_wet.time } else { none },
+    flooding: if dry_times.any(time => time < first_wet.time) { first_wet.time } else { none },
+    dry_time: dry_times.min(),
   })
 }
 

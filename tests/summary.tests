@@ -1,10 +1,10 @@
 import random
-import wavegrids { Band, Hazard, Pixel, Reading, Scene, Summary, Viewport, Wave }
+import wavegrids { Band, Grid, Hazard, Layout, Pixel, Reading, Scene, Summary, Viewport, Wave }
 import ./model { Sighting }
 import ./runs {
   any_band, any_run, calm, expect_same, frames_of, hazards_of, passing_wave, summary_of,
 }
-import ./samples { any_view, close_view, coast, pixels_of, scene_of, wide_view }
+import ./samples { any_view, close_view, coast, grid_of, pixels_of, row_of, scene_of, wide_view }
 
 // Each pair is a height and its time.
 fn wave(
@@ -12,12 +12,14 @@ fn wave(
   lowest: (F32, Int),
   arrival: Int? = none,
   flooding: Int? = none,
+  dry_time: Int? = none,
 ) -> Hazard {
   :water(Wave {
     highest: Reading { height: highest.0, time: highest.1 },
     lowest: Reading { height: lowest.0, time: lowest.1 },
     arrival,
     flooding,
+    dry_time,
   })
 }
 
@@ -40,17 +42,17 @@ test "a coarse cell counts only in the frames where nothing finer covers it" {
   var summary = Summary.new(close_view, calm)
   summary.add(coast([0.0, 9.0], [none, none]), 0)
   summary.add(coast([0.0, 9.0], [0.125, none]), 10)
-  expect hazards_of(summary) == [wave((0.125, 10), (0.125, 10), flooding: 10), :dry]
+  expect hazards_of(summary) == [wave((0.125, 10), (0.125, 10), flooding: 10, dry_time: 0), :dry]
 
   summary.add(coast([0.0, 1.0]), 20)
-  expect summary.at(0, 0) == wave((1.0, 20), (0.125, 10), arrival: 20, flooding: 10)
-  expect summary.at(0, 1) == wave((1.0, 20), (1.0, 20), arrival: 20, flooding: 20)
+  expect summary.at(0, 0) == wave((1.0, 20), (0.125, 10), arrival: 20, flooding: 10, dry_time: 0)
+  expect summary.at(0, 1) == wave((1.0, 20), (1.0, 20), arrival: 20, flooding: 20, dry_time: 0)
 }
 
 test "water that draws back and returns isn't a flood" {
   frames = [(-20, coast([0.0, none])), (-10, coast([none, none])), (5, coast([1.0, none]))]
   summary = summary_of(wide_view, frames)
-  expect summary.at(0, 0) == wave((1.0, 5), (0.0, -20), arrival: 5)
+  expect summary.at(0, 0) == wave((1.0, 5), (0.0, -20), arrival: 5, dry_time: -10)
   expect summary.at(1, 0) == :dry
 }
 
@@ -60,12 +62,65 @@ test "a harbor that ran dry doesn't look like a calm sea" {
   expect drained.at(0, 0) != summary_of(wide_view, [(0, water), (60, water)]).at(0, 0)
 }
 
+// One pixel, which is all of the quay and a quarter of the sea.
+const quay_view = Viewport { x: 0, y: 0, width: 2, height: 2, columns: 1, rows: 1 }
+
+fn sea(height: F32?) -> Grid { row_of(0, 4, [height]) }
+
+fn quay(height: F32?) -> Grid { row_of(0, 2, [height]) }
+
+fn at_quay(frames: [(Int, List<Grid>)]) -> Hazard {
+  summary_of(quay_view, frames.map(((time, grids)) => (time, Scene.new(grids)))).at(0, 0)
+}
+
+test "water that ran dry has a dry time, which can be any 64-bit number" {
+  time = each(60, Int.max_value())
+  expect at_quay([(0, [quay(0.0)]), (time, [quay(none)])])
+    == wave((0.0, 0), (0.0, 0), dry_time: time)
+}
+
+test "a quay whose grid came late has a dry time, but no flooding" {
+  frames: List<(Int, List<Grid>)> = [
+    (0, [sea(0.0)]),
+    (60, [sea(0.0), quay(none)]),
+    (120, [sea(3.0), quay(3.0)]),
+  ]
+
+  expected = wave((3.0, 120), (0.0, 0), arrival: 120, dry_time: 60)
+  expect at_quay(frames) == expected
+
+  var combined = Summary.new(quay_view, calm)
+  for (time, grids) in frames.reversed() {
+    combined.combine(summary_of(quay_view, [(time, Scene.new(grids))]))
+  }
+
+  expect combined.at(0, 0) == expected
+  expect at_quay(frames[1..])
+    == wave((3.0, 120), (3.0, 120), arrival: 120, flooding: 120, dry_time: 60)
+}
+
+test "the dry time is the earliest one, and only water has it" {
+  expect at_quay([(-30, [quay(none)]), (60, [quay(1.0)]), (120, [quay(none)])])
+    == wave((1.0, 60), (1.0, 60), arrival: 60, flooding: 60, dry_time: -30)
+  expect at_quay([(5, [quay(none)]), (5, [quay(1.0)])])
+    == wave((1.0, 5), (1.0, 5), arrival: 5, dry_time: 5)
+  expect at_quay([(-30, [quay(none)]), (120, [quay(none)])]) == :dry
+}
+
+test "a pixel has no dry time for being uncovered, partly wet, or over a hidden dry cell" {
+  halves = Layout { x: 0, y: 0, cell_width: 1, cell_height: 2, columns: 2, rows: 1 }
+  always_calm = wave((0.0, 0), (0.0, 0))
+  expect at_quay([(0, [quay(0.0)]), (60, [])]) == always_calm
+  expect at_quay([(0, [grid_of(halves, [0.0, none])])]) == always_calm
+  expect at_quay([(0, [sea(none), quay(0.0)])]) == always_calm
+}
+
 test "ground that was uncovered, or dry only at the same time, hasn't flooded" {
   (bare, land, water) = (Scene.new([]), coast([none, none]), coast([1.0, 1.0]))
   after_bare = summary_of(wide_view, [(0, bare), (10, water)])
   expect after_bare.at(0, 0) == wave((1.0, 10), (1.0, 10), arrival: 10)
   at_once = summary_of(wide_view, [(7, land), (7, water)])
-  expect at_once.at(0, 0) == wave((1.0, 7), (1.0, 7), arrival: 7)
+  expect at_once.at(0, 0) == wave((1.0, 7), (1.0, 7), arrival: 7, dry_time: 7)
 }
 
 test "one low cell is an arrival, even if the pixel's peak and average are calm" {
@@ -78,7 +133,8 @@ test "any 64-bit number is a time, and minus zero ties with zero" {
   (first, last) = (Int.min_value(), Int.max_value())
   summary = summary_of(wide_view, [(last, coast([0.0, 1.0])), (first, coast([-0.0, none]))])
   expect summary.at(0, 0) == wave((0.0, first), (0.0, first))
-  expect summary.at(1, 0) == wave((1.0, last), (1.0, last), arrival: last, flooding: last)
+  expect summary.at(1, 0)
+    == wave((1.0, last), (1.0, last), arrival: last, flooding: last, dry_time: first)
   expect summary.highest().heights[0].bits() == 0 and summary.lowest().heights[0].bits() == 0
 }
 

@@ -39,8 +39,8 @@ spec fn Record.has_first_outside(self, frames: [Snapshot], spot: Spot, band: Ban
 
 spec fn Record.has_first_dry(self, frames: [Snapshot], spot: Spot) -> Bool {
   (every time: Int {
-    if was_dry(time, frames, spot) { @first_dry <= time }
-  }) and (@first_dry == no_time or was_dry(@first_dry, frames, spot))
+    if was_dry(time, frames, spot) { @has_been_dry and @first_dry <= time }
+  }) and if @has_been_dry { was_dry(@first_dry, frames, spot) } else { @first_dry == no_time }
 }
 
 pub proof fn no_frames(spot: Spot, band: Band) { claim Record.new().sums_up([], spot, band) }
