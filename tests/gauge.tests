@@ -116,6 +116,39 @@ test "several grids can hide a neighbor together, but one unit of its own keeps 
   expect wholly.reading_at(3, 3) == :water(2.4)
 }
 
+const basin = Layout { x: 0, y: 0, cell_width: 100, cell_height: 100, columns: 2, rows: 2 }
+
+test "a reading leaves out water that's behind a diagonal wall" {
+  falling = Scene.new([grid_of(basin, [0.0, none, none, 10.0])])
+  expect falling.reading_at(99, 99) == :water(0.0)
+  expect falling.reading_at(75, 75) == :water(0.0)
+  expect falling.reading_at(100, 100) == :water(10.0)
+
+  rising = Scene.new([grid_of(basin, [none, 2.0, 6.0, none])])
+  expect rising.reading_at(100, 99) == :water(2.0)
+  expect rising.reading_at(99, 100) == :water(6.0)
+}
+
+test "one wet neighbor joins the opposite cell to the reading" {
+  cells: [F32?; 4] = each([0.0, 1.0, none, 10.0], [0.0, none, 1.0, 10.0])
+  expect Scene.new([grid_of(basin, cells)]).reading_at(75, 75) == :water(1.0)
+}
+
+test "hidden cells make a wall too, but one that's partly hidden doesn't" {
+  cover: F32? = each(some(F32(7.0)), none)
+  halves = Layout { ..basin, cell_width: 50, rows: 1 }
+  east = grid_of(Layout { ..halves, x: 100 }, [cover, cover])
+  south = grid_of(Layout { ..halves, y: 100 }, [cover, cover])
+  water = grid_of(basin, [0.0, 4.0, 8.0, 10.0])
+  expect Scene.new([water, east, south]).reading_at(75, 75) == :water(0.0)
+
+  shore = grid_of(basin, [0.0, 4.0, none, 10.0])
+  expect Scene.new([shore, east]).reading_at(75, 75) == :water(0.0)
+
+  half_south = grid_of(Layout { ..halves, y: 100, columns: 1 }, [cover])
+  expect Scene.new([water, east, half_south]).reading_at(75, 75) == :water(F32(34.0 / 13.0))
+}
+
 // This has a pixel for each unit that `any_grids` can cover, and some beyond.
 const everywhere = Viewport { x: -13, y: -13, width: 37, height: 37, columns: 37, rows: 37 }
 
