@@ -96,3 +96,17 @@ pub proof fn reading_agrees_with_picture(scene: Scene, x: Int, y: Int, mode: Mod
 
   if scene.reading_at(x, y) is not :water(_) { no_water_comes_from_nowhere(scene, view, 0, 0) }
 }
+
+// No water reaches a gauge through a corner. If none of the water near it shares a side with its
+// own cell, it reads just that cell's height.
+pub proof fn no_water_comes_through_a_corner(scene: Scene, own: Cell, x: Int, y: Int) {
+  require Int.min_value() <= min(x, y), max(x, y) <= Int.max_value()
+  require is_own_cell(scene.grids, own, x, y)
+  require every cell: Cell {
+    if (cell.column - own.column).abs() + (cell.row - own.row).abs() == 1 {
+      not is_water_near(scene.grids, cell, x, y)
+    }
+  }
+
+  claim if water_in(scene.grids, own) is some(height) { scene.reading_at(x, y) == :water(height) }
+}

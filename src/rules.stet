@@ -120,14 +120,26 @@ pub spec fn is_near(cell_size: Int, cells: Int, cell: Int, offset: Int) -> Bool 
   0 <= cell < cells and (2 * cell - 1) * cell_size < 2 * offset < (2 * cell + 3) * cell_size
 }
 
-// A reading blends the wet cells around its point that aren't hidden, in the grid that owns it.
-pub spec fn is_blended(grids: [Grid], cell: Cell, x: Int, y: Int) -> Bool {
+// The cell is wet, isn't hidden, and is one of those around the point in the grid that owns it.
+pub spec fn is_water_near(grids: [Grid], cell: Cell, x: Int, y: Int) -> Bool {
   if not owns(grids, cell.grid, x, y) { return false }
   layout = grids[cell.grid].layout
   is_near(layout.cell_width, layout.columns, cell.column, x - layout.x)
     and is_near(layout.cell_height, layout.rows, cell.row, y - layout.y)
     and water_in(grids, cell) is not none
     and not is_hidden(grids, cell)
+}
+
+// A reading blends the water near its point that's joined to the point's own cell: in the same row
+// or column, or else through one of the two cells between them.
+pub spec fn is_blended(grids: [Grid], cell: Cell, x: Int, y: Int) -> Bool {
+  is_water_near(grids, cell, x, y) and any own: Cell {
+    is_own_cell(grids, own, x, y)
+      and (cell.column == own.column
+        or cell.row == own.row
+        or is_water_near(grids, Cell { ..own, column: cell.column }, x, y)
+        or is_water_near(grids, Cell { ..own, row: cell.row }, x, y))
+  }
 }
 
 // The reading is water, dry or uncovered as the cell that owns its point is.

@@ -12,7 +12,7 @@ import ./proofs/under {
 }
 import ./rules {
   Cell, Spot, contributes, covers, is_among_blended, is_blended, is_hidden, is_in, is_like_its_cell,
-  is_near, is_own_cell, is_peak, is_trough, owns, water_in,
+  is_near, is_own_cell, is_peak, is_trough, is_water_near, owns, water_in,
 }
 import ./span { Span }
 import ./stepping { Run, Walk, cell_in_run, cells_in_walk, run_is_inside, run_under }

@@ -169,7 +169,12 @@ pub fn parts_at(grids: [RawGrid], x: Int, y: Int) -> List<Part> {
     }
   }
 
-  parts
+  // With no water on either side, what's diagonally opposite only meets the own cell at a corner.
+  has_wet_side = parts.any(each => {
+    each.height is not none and (each.cell.row == own.row) != (each.cell.column == own.column)
+  })
+
+  if has_wet_side { parts } else { parts.filter(each => each.cell == own) }
 }
 
 // A cell's weight falls in a straight line from 1 at its center to 0 at the next. A point beyond
