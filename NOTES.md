@@ -1,8 +1,7 @@
 # Notes
 
 ## Open questions about the spec
-1. Should a gauge reading blend a neighbor that a finer grid hides completely? The ticket says to blend four cells, but rule 1 says that you never see such a cell, so it's left out. With the ticket's sea and harbor, (3, 3) reads 2.4, where all four cells would give 3.5. A cell that's only partly hidden still counts in full, as it owns some ground.
-2. What should take the place of a dry neighbor, which rule 2 keeps out of a reading? For a dry or hidden one, the other cells' weights are scaled up to make a whole, as in an average. With the ticket's sea, and its cell of height 20 dry, (3, 3) reads 2.4.
+None.
 
 ## Rules that must always hold
 1. I never see a coarse cell where a finer grid covers the same ground, even if the finer grid is dry there.
@@ -17,6 +16,7 @@
 10. A gauge reading is water, dry or uncovered just where a picture of that one unit of ground is.
 11. A gauge reading is never above the highest of the heights that it blends, or below the lowest. So level water reads exactly its level.
 12. A pixel that was ever water has a dry time just when some frame showed it dry, and it's the earliest such time, however I order, repeat, split or combine the frames.
+13. A gauge never blends water that meets its own cell only at a corner, between cells that are dry or completely hidden.
 
 ## Other rules
 - A grid with no cells is refused, and a scene with no grids paints every pixel as uncovered.
@@ -26,4 +26,5 @@
 - A picture holds heights, and the caller chooses the colors.
 - A scene is meant for up to some thousands of grids, and an average is only as exact as 64-bit sums. The owner accepts both limits.
 - Adding a frame has to use all cores, and take no longer than a few paintings of it.
-- A gauge reading has to take no longer than listing one pixel's sources, and needs to be only as exact as an average.
+- A gauge leaves out a neighbor that's dry or completely hidden, and scales up the other weights. A partly hidden neighbor counts in full. The owner has settled both.
+- A gauge reading has to take no longer than listing one pixel's sources, but the owner accepts about twice as long among thousands of grids. It needs to be only as exact as an average.

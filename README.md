@@ -68,6 +68,8 @@ Console.print("{scene.reading_at(8, 2)}")  // uncovered
   never reaches into another grid, so it can jump where the owner changes.
 - **A neighbor is left out if it's dry, or if finer grids hide all of it.** The other cells' weights
   are then scaled up to make a whole. A neighbor that still owns any ground has its full weight.
+- **Water doesn't come through a corner.** If both neighbors beside the point's own cell are left
+  out, so is the one that's diagonally opposite. So a gauge doesn't read across a diagonal wall.
 
 ## Summing up a run
 A `Summary` turns any number of frames into hazard maps. A frame is a scene and a time, which is any
@@ -139,7 +141,8 @@ view. `Grid.new` takes about 1.3 ns a cell. Two things get slow with very many g
   under 0.1 s with their edges on a shared lattice, or along a north-south coast.
 - Each call of `sources` or `stretches` looks through the whole scene. `sources` took 0.3 ms among
   10,000 grids and 12 ms among 100,000, so it suits a few pixels, and not a whole picture.
-  `reading_at` searches the scene too, and took a tenth to a half as long as `sources`.
+  `reading_at` searches the scene too. It's usually quicker than `sources`, but among thousands of
+  grids it can take about twice as long.
 
 ## What's proved, and what's tested
 A cell *contributes* to a pixel if it has some ground under it that no finer grid covers.
@@ -164,9 +167,11 @@ Proved, for any grids and viewport, and for every call that returns:
   where a peak or trough picture of that unit of ground is. Where a reading is dry or uncovered, an
   average of that unit is too.
 - **A reading's range.** It's never above the highest, or below the lowest, of the cells that it
-  should blend. Those are the ones whose centers surround the point, apart from any that's dry or
-  completely hidden. So level water reads exactly its level. The code clamps its answer to that
-  range, so this doesn't show that the blend is right.
+  should blend. Those are the ones whose centers surround the point, apart from any that's dry,
+  completely hidden or behind a diagonal wall. So level water reads exactly its level. The code
+  clamps its answer to that range, so this doesn't show that the blend is right.
+- **Diagonal walls.** If both neighbors beside a point's own cell are dry or completely hidden, the
+  reading is exactly that cell's height, whatever is diagonally opposite.
 - **Summaries.** After any adding and combining, `summary.at` gives just the heights and times that
   are described above. A cell gives no height or arrival in a frame where it's dry or doesn't
   contribute. The highest and lowest pictures have the same heights as `summary.at`.
@@ -188,8 +193,8 @@ Only tested:
   error is at most one F32 rounding, plus 5e-14 times the size of the largest. So huge heights that
   cancel lose small ones: 1e20, 3 and -1e20 average to 0. The error grows with the cells under a
   pixel: with a billion rows of them, level water can be off in its last bit.
-- **That a reading is the bilinear blend,** in which a neighbor that's dry or completely hidden has
-  no weight. Tests hold it to the same error as an average.
+- **That a reading is the bilinear blend,** in which a neighbor that's left out has no weight and
+  every other has its own. Tests hold it to the same error as an average.
 - **That a source's `share` is its fraction of the pixel,** which is above 0, at most 1, and exactly 1
   for a cell that fills it.
 - **Which error a refused call gives,** and that a stretch is as long as it can be.

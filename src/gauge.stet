@@ -4,7 +4,8 @@ part of scene
 
 // Returns the bilinear blend of the four cells whose centers surround a point, in the grid that
 // owns it. A neighbor that's dry, or that finer grids hide completely, is left out, and the other
-// cells' weights are scaled up.
+// cells' weights are scaled up. If both of those beside the point's own cell are left out, so is
+// the one that's diagonally opposite.
 pub fn Scene.reading_at(self, x: Int, y: Int) -> Pixel {
   claim is_like_its_cell(result, @grids, x, y)
   claim if result is :water(height) { is_among_blended(height, @grids, x, y) }
@@ -18,6 +19,7 @@ pub fn Scene.reading_at(self, x: Int, y: Int) -> Pixel {
   columns = terms_around(grid.x, grid.layout.columns, x)
   rows = terms_around(grid.y, grid.layout.rows, y)
   spec own = Cell { grid: owner.grid, column: columns[0].cell, row: rows[0].cell }
+  spec opposite = Cell { grid: owner.grid, column: columns[1].cell, row: rows[1].cell }
   prove is_in(grid.layout, own, x, y)
   prove not is_hidden(@grids, own)
   prove identical(water_in(@grids, own), grid.water_at(own.column, own.row))
@@ -25,19 +27,26 @@ pub fn Scene.reading_at(self, x: Int, y: Int) -> Pixel {
   prove is_blended(@grids, own, x, y)
 
   var sum = 0.0, weights = 0.0, lowest = own_height, highest = own_height
+  var has_wet_side = false
   for j, row in rows {
     invariant are_blended(lowest, highest, @grids, x, y)
     invariant can_divide(sum, weights, 2 * j)
+    invariant if has_wet_side { is_joined(@grids, own, opposite, x, y) }
 
     for i, column in columns {
       invariant are_blended(lowest, highest, @grids, x, y)
       invariant can_divide(sum, weights, 2 * j + i)
+      invariant if has_wet_side { is_joined(@grids, own, opposite, x, y) }
+
+      // The opposite cell comes last. Its water can only get here through one of the two sides.
+      if i == 1 and j == 1 and not has_wet_side { continue }
 
       spec cell = Cell { grid: owner.grid, column: column.cell, row: row.cell }
       proof hidden_has_no_tile(self, cell)
       height = grid.height_at(column.cell, row.cell) else continue
       (x_span, y_span) = (grid.x.span_of(column.cell), grid.y.span_of(row.cell))
       if not owns_any_of(@tiles, owner, x_span, y_span) { continue }
+      if i != j { has_wet_side = true }
 
       prove is_blended(@grids, cell, x, y)
       weight = column.weight * row.weight

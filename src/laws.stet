@@ -109,4 +109,24 @@ pub proof fn no_water_comes_through_a_corner(scene: Scene, own: Cell, x: Int, y:
   }
 
   claim if water_in(scene.grids, own) is some(height) { scene.reading_at(x, y) == :water(height) }
+
+  prove every cell: Cell {
+    if is_own_cell(scene.grids, cell, x, y) { cell == own }
+  }
+
+  prove every cell: Cell {
+    if is_water_near(scene.grids, cell, x, y) {
+      cell.grid == own.grid
+        and (cell.column - own.column).abs() <= 1
+        and (cell.row - own.row).abs() <= 1
+    }
+  } by {
+    layout = scene.grids[own.grid].layout
+    near_is_next(layout.cell_width, layout.columns, own.column, cell.column, x - layout.x)
+    near_is_next(layout.cell_height, layout.rows, own.row, cell.row, y - layout.y)
+  }
+
+  prove every cell: Cell {
+    if is_blended(scene.grids, cell, x, y) { cell == own }
+  }
 }

@@ -130,15 +130,18 @@ pub spec fn is_water_near(grids: [Grid], cell: Cell, x: Int, y: Int) -> Bool {
     and not is_hidden(grids, cell)
 }
 
-// A reading blends the water near its point that's joined to the point's own cell: in the same row
-// or column, or else through one of the two cells between them.
+// The two cells are in the same row or column, or there's water in one of the two between them.
+pub spec fn is_joined(grids: [Grid], own: Cell, cell: Cell, x: Int, y: Int) -> Bool {
+  cell.column == own.column
+    or cell.row == own.row
+    or is_water_near(grids, Cell { ..own, column: cell.column }, x, y)
+    or is_water_near(grids, Cell { ..own, row: cell.row }, x, y)
+}
+
+// A reading blends the water near its point that's joined to the point's own cell.
 pub spec fn is_blended(grids: [Grid], cell: Cell, x: Int, y: Int) -> Bool {
   is_water_near(grids, cell, x, y) and any own: Cell {
-    is_own_cell(grids, own, x, y)
-      and (cell.column == own.column
-        or cell.row == own.row
-        or is_water_near(grids, Cell { ..own, column: cell.column }, x, y)
-        or is_water_near(grids, Cell { ..own, row: cell.row }, x, y))
+    is_own_cell(grids, own, x, y) and is_joined(grids, own, cell, x, y)
   }
 }
 

@@ -11,8 +11,8 @@ import ./proofs/under {
   Place, are_tiles_of, is_under, is_under_any, stored_in, under_is_contributing,
 }
 import ./rules {
-  Cell, Spot, contributes, covers, is_among_blended, is_blended, is_hidden, is_in, is_like_its_cell,
-  is_near, is_own_cell, is_peak, is_trough, is_water_near, owns, water_in,
+  Cell, Spot, contributes, covers, is_among_blended, is_blended, is_hidden, is_in, is_joined,
+  is_like_its_cell, is_near, is_own_cell, is_peak, is_trough, is_water_near, owns, water_in,
 }
 import ./span { Span }
 import ./stepping { Run, Walk, cell_in_run, cells_in_walk, run_is_inside, run_under }

@@ -46,3 +46,10 @@ proof fn hidden_has_no_tile(scene: Scene, cell: Cell) {
     prove owns(scene.grids, cell.grid, x, y) and is_in(grid.layout, cell, x, y)
   }
 }
+
+// Along one axis, a cell that's near a point is its own cell, or next to it.
+proof fn near_is_next(cell_size: Int, cells: Int, own: Int, cell: Int, offset: Int) {
+  require own * cell_size <= offset < (own + 1) * cell_size
+  require is_near(cell_size, cells, cell, offset)
+  claim own - 1 <= cell <= own + 1
+}
