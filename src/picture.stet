@@ -32,3 +32,11 @@ pub fn Picture.at(self, column: Int, row: Int) -> Pixel {
 internal fn pixel_of(height: F32) -> Pixel {
   if height.is_nan() { :uncovered } else if height == dry_mark { :dry } else { :water(height) }
 }
+
+// Nothing that `at` can't see makes pictures differ, and all that it can see does.
+pub proof fn pictures_are_equal_just_when_their_pixels_are(a: Picture, b: Picture) {
+  claim (a == b)
+    == (a.columns == b.columns and a.rows == b.rows and every row in 0..a.rows {
+      every column in 0..a.columns { a.at(column, row) == b.at(column, row) }
+    })
+}
