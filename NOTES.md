@@ -17,6 +17,7 @@ None.
 11. A gauge reading is never above the highest of the heights that it blends, or below the lowest. So level water reads exactly its level.
 12. A pixel that was ever water has a dry time just when some frame showed it dry, and it's the earliest such time, however I order, repeat, split or combine the frames.
 13. A gauge never blends water that meets its own cell only at a corner, between cells that are dry or completely hidden.
+14. Painting the same scene, viewport and mode twice gives equal pictures, and the heights don't depend on the number of cores.
 
 ## Other rules
 - A grid with no cells is refused, and a scene with no grids paints every pixel as uncovered.

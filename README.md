@@ -44,6 +44,7 @@ map and an arrival map of a moving wave. It saves five BMP files:
 | `scene.paint(view, mode)` | Paints `:average`, `:peak` (greatest) or `:trough` (least) heights, on all cores. It fails if a size of the viewport isn't positive. |
 | `picture.at(column, row)` | Returns `:water(height)`, `:dry` if no cell there is wet, or `:uncovered` if there are no cells. |
 | `picture.heights` | All the pixels, row by row, with minus infinity for dry and NaN for uncovered. |
+| `picture == other` | Is true just when their columns and rows match, and each pair of pixels is both uncovered, both dry, or water of equal height. Zero equals minus zero. Compare pictures and not their `heights`, where NaN equals nothing. |
 | `scene.sources(view, column, row)` | Lists the cells under a pixel, each with its height (none if it's dry) and its share of the pixel's area. A grid is named by its position in `scene.grids`. |
 | `scene.reading_at(x, y)` | Reads a gauge at any point, as described below. Like `picture.at`, it returns a `Pixel`. |
 | `scene.stretches(y)` | Lists which grid owns each stretch of one row of ground. |
@@ -161,6 +162,8 @@ Proved, for any grids and viewport, and for every call that returns:
   the pixel. With no wet cell to contribute, the pixel is `:dry` or `:uncovered`, as a peak would be.
   Each pixel also matches the formula in src/mean.stet bit for bit. That formula follows the
   painter's own steps, so it's only tested that it gives the mean by area.
+- **Equal pictures.** Two pictures are equal just when their columns, rows and pixels are. Painting
+  the same scene, viewport and mode twice gives equal pictures.
 - **Sources.** The list has each cell that contributes, once and with its own height, and has no
   other. It's in order of grid, then row, then column.
 - **Readings.** Every point has one, with no overflow or panic. It's water, dry or uncovered just

@@ -1,6 +1,13 @@
-// What must never happen to an average or a reading, whatever formula it's worked out by.
+// What must never happen to a picture or a reading, whatever formula it's worked out by.
 
 part of scene
+
+// Two identical runs never seem to differ.
+pub proof fn painting_again_gives_an_equal_picture(scene: Scene, view: Viewport, mode: Mode) {
+  claim if scene.paint(view, mode) returns first and scene.paint(view, mode) returns second {
+    first == second
+  }
+}
 
 // Dry land never turns into water, of height zero or any other. Nor does a coarse cell's water show
 // through a finer grid that's dry.

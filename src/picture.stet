@@ -13,11 +13,23 @@ pub type Picture {
   pub readonly columns: Int,
   pub readonly rows: Int,
   pub readonly heights: List<F32>,
+
+  // Only a record with a private field can have its own `equals`. This one takes no memory.
+  has_own_equals: () = (),
 }
-  claim @heights.size == @columns * @rows
+  claim @columns > 0 and @rows > 0 and @heights.size == @columns * @rows
+
+// Comparing the lists wouldn't do, since the mark for an uncovered pixel doesn't equal itself.
+Picture is Equal {
+  fn equals(self, other: Self) -> Bool {
+    @columns == other.columns and @rows == other.rows and every at, height in @heights {
+      height == other.heights[at] or (height.is_nan() and other.heights[at].is_nan())
+    }
+  }
+}
 
 internal fn Picture.new(columns: Int, rows: Int, take heights: List<F32>) -> Picture {
-  require heights.size == columns * rows
+  require columns > 0, rows > 0, heights.size == columns * rows
 
   Picture { columns, rows, heights }
 }
@@ -35,8 +47,23 @@ internal fn pixel_of(height: F32) -> Pixel {
 
 // Nothing that `at` can't see makes pictures differ, and all that it can see does.
 pub proof fn pictures_are_equal_just_when_their_pixels_are(a: Picture, b: Picture) {
-  claim (a == b)
-    == (a.columns == b.columns and a.rows == b.rows and every row in 0..a.rows {
-      every column in 0..a.columns { a.at(column, row) == b.at(column, row) }
-    })
+  spec are_alike = a.columns == b.columns and a.rows == b.rows and every row in 0..a.rows {
+    every column in 0..a.columns { agree_at(a, b, column, row) }
+  }
+
+  claim (a == b) == are_alike
+
+  prove every at in 0..a.heights.size {
+    if are_alike { pixel_of(a.heights[at]) == pixel_of(b.heights[at]) }
+  } by {
+    prove agree_at(a, b, at % a.columns, at / a.columns)
+  }
+}
+
+spec fn agree_at(a: Picture, b: Picture, column: Int, row: Int) -> Bool {
+  opaque
+
+  require 0 <= column < min(a.columns, b.columns), 0 <= row < min(a.rows, b.rows)
+
+  a.at(column, row) == b.at(column, row)
 }
