@@ -131,9 +131,14 @@ test/full_size.stet measures these. They're from four cores of a Xeon server.
 | 10,001 scattered grids, 40 million cells | 50 ms | 25 / 35 ms | 65 / 90 ms |
 
 A trough takes about as long as a peak. Adding a frame to a summary takes 2 to 3.5 times as long as
-painting its peaks. Both share out the work in strips of 16 rows of pixels, so a viewport with very
-few rows can't keep every core busy. A summary takes 56 bytes a pixel, however many frames it has.
+painting its peaks. A summary takes 56 bytes a pixel, however many frames it has.
 test/long_run.stet peaks at about 18 MB after 10 frames, and the same after 1,000.
+
+Painting and adding share out the work in strips of 16 rows of pixels. A strip that has much of the
+work, as over a fine harbor in an ocean, is shared out row by row. **The work under a single row of
+pixels is never shared,** so a harbor that fits under one row is read by one core. A strip also stays
+whole if its cells are too few to pay for splitting it, which takes about 64 to a pixel. So a
+viewport with very few rows, over coarse cells, can't keep every core busy.
 
 A cell or a picture's pixel takes 4 bytes, and painting never reads a cell that's hidden or out of
 view. `Grid.new` takes about 1.3 ns a cell. Two things get slow with very many grids:
@@ -205,6 +210,10 @@ Only tested:
 - **That the rest of `Grid.new`, `paint` and `sources`, and a summary's calls, don't panic on valid
   input.** Indexes and integer arithmetic that the compiler can't prove safe are checked at run time.
 - **That a summary's memory doesn't grow with its frames,** by test/long_run.stet.
+- **That one core gives the same answers as several,** by test/any_cores.stet.
+- **That a fine harbor takes at most half as long on four cores as on one,** by slow/busy_cores.stet.
+  It needs four idle cores, so run it by hand after a change to painting:
+  `stet build slow/busy_cores.stet -o tmp/busy_cores && tmp/busy_cores`.
 - **That a tiny grid doesn't cost a giant one,** by painting a cell of 1 unit inside one of 2^60. The
   times above are measured, and no test limits them.
 

@@ -31,11 +31,19 @@ fn any_harbor(edit rng: random.Rng, ocean: Grid) -> Trial {
   Trial { name, scene: Scene.new(grids + [ocean]), view: whole_ocean }
 }
 
+// Each trial is timed in three sweeps, so that a busy moment on the machine can't spoil all of
+// them.
 fn times_of(trials: [Trial]) -> List<(Text, Duration)> {
-  trials.flat_map(trial => [
-    ("{trial.name}, average", time_to_paint(trial.scene, trial.view, :average)),
-    ("{trial.name}, adding", time_to_add(trial.scene, trial.view)),
-  ])
+  var times =
+    trials.flat_map(trial => [("{trial.name}, average", 1h), ("{trial.name}, adding", 1h)])
+  for _ in 0..3 {
+    for i, trial in trials {
+      times[2 * i].1 = min(times[2 * i].1, time_to_paint(trial.scene, trial.view, :average))
+      times[2 * i + 1].1 = min(times[2 * i + 1].1, time_to_add(trial.scene, trial.view))
+    }
+  }
+
+  times
 }
 
 fn main() -> u8 {

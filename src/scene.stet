@@ -7,6 +7,7 @@ import ./grid { CellAxis, Grid, dry_mark }
 import ./mean { Measure, column_sum, columns_sum, is_shown, mean_of, tile_sum, total, waterless }
 import ./peak { Direction }
 import ./picture { Picture, Pixel, pixel_of, uncovered_mark }
+import ./plan { Plan }
 import ./proofs/under {
   Place, are_tiles_of, is_under, is_under_any, stored_in, under_is_contributing,
 }
@@ -17,7 +18,7 @@ import ./rules {
 import ./span { Span }
 import ./stepping { Run, Walk, cell_in_run, cells_in_walk, run_is_inside, run_under }
 import ./stretches { Footprint, Stretch, are_in_order, hold }
-import ./strips { Strip, rows_per_strip, shows_in }
+import ./strips { Strip, shows_in }
 import ./tiles { Tile, are_apart, divide_ground }
 import ./viewport { Frame, Viewport, ViewportError, is_valid }
 
@@ -100,30 +101,27 @@ pub fn Scene.paint(self, view: Viewport, mode: Mode) -> Picture fails ViewportEr
   }
 
   frame = Frame.new(view)
-  all_strips = strips.cut(frame, @tiles)
-  strip_size = min(rows_per_strip, view.rows) * view.columns
-
+  plan = Plan.new(frame, @grids, @tiles)
   var heights = List.filled(view.columns * view.rows, uncovered_mark)
-  heights.parallel_chunks(strip_size, (start, edit pixels) => {
-    // This strip and the later ones are untouched.
-    invariant every at in start..heights.size { identical(heights[at], uncovered_mark) }
 
-    // The earlier ones are finished.
-    invariant every at in 0..min(start, heights.size) {
-      is_finished(heights[at], self, frame, mode, at)
-    }
+  for pass in 0..plan.passes {
+    invariant is_painted_up_to(heights, self, plan, mode, pass, 0)
 
-    strip = all_strips[start / strip_size]
-    match mode {
-      :average => average.paint(strip, @grids, edit pixels)
-      :peak => peak.paint(strip, @grids, :up, edit pixels)
-      :trough => peak.paint(strip, @grids, :down, edit pixels)
-    }
+    heights.parallel_chunks(plan.step(pass), (start, edit pixels) => {
+      invariant is_painted_up_to(heights, self, plan, mode, pass, start)
 
-    prove every at, pixel in pixels { is_finished(pixel, self, frame, mode, start + at) } by {
-      strip_finishes(pixel, self, frame, mode, strip, start / strip_size, at)
-    }
-  })
+      strip = plan.strip_at(pass, start) else return
+      match mode {
+        :average => average.paint(strip, @grids, edit pixels)
+        :peak => peak.paint(strip, @grids, :up, edit pixels)
+        :trough => peak.paint(strip, @grids, :down, edit pixels)
+      }
+
+      prove every at, pixel in pixels { is_finished(pixel, self, frame, mode, start + at) } by {
+        strip_finishes(pixel, self, frame, mode, strip, at)
+      }
+    })
+  }
 
   proof finished_picture(heights, self, frame, view, mode)
   Picture.new(view.columns, view.rows, heights)

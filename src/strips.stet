@@ -8,7 +8,7 @@ import ./rules { Cell }
 import ./span { Span }
 import ./stepping { Walk, cells_in_walk, reaches_have_cells }
 import ./tiles { Tile }
-import ./viewport { Frame }
+import ./viewport { Frame, PixelAxis }
 
 // A strip's rows share the walk across each tile, and are few enough to stay in the cache.
 pub const rows_per_strip = 16
@@ -21,25 +21,17 @@ pub type Strip {
 }
 
 pub fn cut(frame: Frame, tiles: [Tile]) -> List<Strip> {
-  claim result.size == frame.y.count.ceil_div(rows_per_strip)
-  claim every i, strip in result {
-    strip.frame == frame
-      and strip.rows.start == i * rows_per_strip
-      and strip.rows.end == (i + 1) * rows_per_strip
-      and strip.tiles == tiles.filter(tile => shows_in(tile, frame, i))
-  }
+  claim are_cut(result, frame, tiles)
 
   var strips = List.filled_by(frame.y.count.ceil_div(rows_per_strip), i => {
-    Strip { frame, rows: Span { start: i * rows_per_strip, end: (i + 1) * rows_per_strip } }
+    Strip {
+      frame,
+      rows: Span { start: i * rows_per_strip, end: min((i + 1) * rows_per_strip, frame.y.count) },
+    }
   })
 
   for done, tile in tiles {
-    invariant every i, strip in strips {
-      strip.frame == frame
-        and strip.rows.start == i * rows_per_strip
-        and strip.rows.end == (i + 1) * rows_per_strip
-        and strip.tiles == tiles[..done].filter(each => shows_in(each, frame, i))
-    }
+    invariant are_cut(strips, frame, tiles[..done])
 
     columns = frame.x.pixels_over(tile.x)
     if columns.is_empty() { continue }
@@ -48,24 +40,53 @@ pub fn cut(frame: Frame, tiles: [Tile]) -> List<Strip> {
       strips[i].tiles.push(tile)
     }
 
-    prove every i in 0..strips.size {
-      shows_in(tile, frame, i)
+    prove every i, strip in strips {
+      shows_in(tile, frame, strip.rows)
         == (rows.start / rows_per_strip <= i < rows.end.ceil_div(rows_per_strip))
     } by {
-      shows_in_rows(tile, frame, i, columns, rows)
+      shows_in_rows(tile, frame, strip.rows, columns, rows)
     }
   }
 
   strips
 }
 
-// Some pixel of the strip with this number shows some of the tile.
-pub spec fn shows_in(tile: Tile, frame: Frame, strip: Int) -> Bool {
+// Returns one of the strip's rows, as a strip of its own.
+pub fn Strip.row(self, row: Int) -> Strip {
+  require 0 <= row < @frame.y.count
+  proved require @rows.has(row)
+  proved require every tile in @tiles { shows_in(tile, @frame, @rows) }
+  claim result.rows == Span { start: row, end: row + 1 } and result.is_cut_from(@frame, @tiles)
+
+  rows = Span { start: row, end: row + 1 }
+  ground = @frame.y.ground_under(rows)
+  prove every tile in @tiles {
+    tile.y.overlap(ground).is_empty() != shows_in(tile, @frame, rows)
+  } by {
+    meets_row(@frame.y, row, tile.y)
+  }
+
+  Strip { frame: @frame, rows, tiles: @tiles.filter(tile => not tile.y.overlap(ground).is_empty()) }
+}
+
+// The strips go through all of the frame's rows in order, and each has the tiles that show in it.
+pub spec fn are_cut(strips: [Strip], frame: Frame, tiles: [Tile]) -> Bool {
+  strips.size == frame.y.count.ceil_div(rows_per_strip) and every i, strip in strips {
+    strip.rows.start == i * rows_per_strip
+      and strip.rows.end == min((i + 1) * rows_per_strip, frame.y.count)
+      and strip.is_cut_from(frame, tiles)
+  }
+}
+
+pub spec fn Strip.is_cut_from(self, frame: Frame, tiles: [Tile]) -> Bool {
+  @frame == frame and @tiles == tiles.filter(tile => shows_in(tile, frame, @rows))
+}
+
+// Some pixel in these rows shows some of the tile.
+pub spec fn shows_in(tile: Tile, frame: Frame, rows: Span) -> Bool {
   opaque
   (any column in 0..frame.x.count { frame.x.ticks_between(column, tile.x.start, tile.x.end) > 0 })
-    and any row in strip * rows_per_strip..(strip + 1) * rows_per_strip {
-      frame.y.ticks_between(row, tile.y.start, tile.y.end) > 0
-    }
+    and any row in rows.start..rows.end { frame.y.ticks_between(row, tile.y.start, tile.y.end) > 0 }
 }
 
 // The part of one tile that shows in a strip. It has at least one pixel, and its first row is row

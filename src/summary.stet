@@ -6,11 +6,12 @@ import parallel
 import ./band { Band, BandError }
 import ./peak { Direction }
 import ./picture { Picture, Pixel, pixel_of, uncovered_mark }
+import ./plan { Plan }
 import ./record { Hazard, Reading, Record, more_frames, no_frames, one_frame, reads_right }
 import ./rules { Spot, is_peak, is_trough }
 import ./run_rules { Snapshot, is_hazard, was_dry, was_seen }
 import ./scene { Scene, painted_strip }
-import ./strips { Strip, rows_per_strip, shows_in }
+import ./strips { Strip }
 import ./viewport { Frame, Viewport, ViewportError, is_valid }
 
 // It has one record for each pixel, row by row, and keeps nothing else of a frame.
@@ -50,40 +51,50 @@ pub fn Summary.add(edit self, scene: Scene, time: Int) {
   claim identical(@frames, old @frames + [frame])
   claim @view == old @view and @band == old @band
 
-  spec before = @records
-  all_strips = strips.cut(@axes, scene.tiles)
-  strip_size = min(rows_per_strip, @view.rows) * @view.columns
+  before: ProofOnly<Summary> = proof_only(self)
+  plan = Plan.new(@axes, scene.grids, scene.tiles)
 
-  // Each strip is merged while its pixels are still in the cache, and no whole picture is made.
-  @records.parallel_chunks(strip_size, (start, edit records) => {
-    // This strip and the later ones are untouched.
-    invariant every at in start..@records.size { identical(@records[at], before[at]) }
+  for pass in 0..plan.passes {
+    invariant is_added_up_to(@records, before, frame, plan, pass, 0)
 
-    // The earlier ones have the new frame.
-    invariant every at in 0..min(start, @records.size) {
-      is_right(@records[at], @frames + [frame], @view, @band, at)
-    }
+    @records.parallel_chunks(plan.step(pass), (start, edit records) => {
+      invariant is_added_up_to(@records, before, frame, plan, pass, start)
 
-    strip = all_strips[start / strip_size]
-    peaks = paint_strip(strip, scene, :up, records.size)
-    troughs = paint_strip(strip, scene, :down, records.size)
-    for at in 0..records.size {
-      proof one_more_frame(
-        records[at],
-        peaks[at],
-        troughs[at],
-        old self,
-        scene,
-        time,
-        strip,
-        start,
-        at,
-      )
-      records[at].merge(Record.of(peaks[at], troughs[at], time, @band))
-    }
-  })
+      strip = plan.strip_at(pass, start) else return
+      add_strip(edit records, strip, scene, time, @band, before)
+    })
+  }
 
   @frames = proof_only(@frames + [frame])
+}
+
+// Each strip is merged while its pixels are still in the cache, and no whole picture is made.
+fn add_strip(
+  edit records: [Record],
+  strip: Strip,
+  scene: Scene,
+  time: Int,
+  band: Band,
+  before: ProofOnly<Summary>,
+) {
+  spec frame = Snapshot { grids: scene.grids, time }
+  spec start = strip.rows.start * strip.frame.x.count
+  proved require strip.is_cut_from(before.axes, scene.tiles) and identical(band, before.band)
+  proved require 0 <= start
+    and start + records.size == strip.rows.end * strip.frame.x.count <= before.records.size
+  claim every at, record in records { gains(record, (old records)[at], before, frame, start + at) }
+
+  peaks = paint_strip(strip, scene, :up, records.size)
+  troughs = paint_strip(strip, scene, :down, records.size)
+  for at in 0..records.size {
+    invariant every i in at..records.size { identical(records[i], (old records)[i]) }
+    invariant every i in 0..at {
+      gains(records[i], (old records)[i], before, frame, start + i)
+    }
+
+    proof one_more_frame(records[at], peaks[at], troughs[at], before, scene, time, strip, start, at)
+    records[at].merge(Record.of(peaks[at], troughs[at], time, band))
+  }
 }
 
 fn paint_strip(strip: Strip, scene: Scene, direction: Direction, size: Size) -> List<F32> {

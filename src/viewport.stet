@@ -69,6 +69,21 @@ pub fn PixelAxis.pixels_over(self, span: Span) -> Span {
   Span { start, end }
 }
 
+// Returns the units of ground that a run of pixels shows some of.
+pub fn PixelAxis.ground_under(self, pixels: Span) -> Span {
+  require 0 <= pixels.start < pixels.end <= @count
+  spec size = @ground.end - @ground.start
+  claim every point: Int {
+    (point < result.end) == ((point - @ground.start) * @count < pixels.end * size)
+      and (point > result.start) == ((point - @ground.start) * @count > pixels.start * size)
+  }
+
+  Span {
+    start: @ground.start + pixels.start * @pixel_ticks() / @count,
+    end: @ground.start + (pixels.end * @pixel_ticks()).ceil_div(@count),
+  }
+}
+
 // A viewport that has been checked.
 pub data Frame { x: PixelAxis, y: PixelAxis }
 

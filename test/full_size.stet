@@ -165,15 +165,10 @@ fn try_readings(edit rng: random.Rng, grids: [RawGrid], scene: Scene) {
   Console.print("  {points.size} readings: {reading}, and their sources: {listing}")
 
   for i, (x, y) in points {
-    if not is_mean(readings[i], model.parts_at(grids, x, y)) {
+    if not model.is_mean(readings[i], model.parts_at(grids, x, y)) {
       panic("the reading at ({x}, {y}) disagrees with the model")
     }
   }
-}
-
-fn is_mean(reading: Pixel, parts: [model.Part]) -> Bool {
-  mean = model.mean(parts) else return reading == model.peak(parts)
-  reading is :water(height) and (F64(height) - mean).abs() < 1e-6
 }
 
 fn try_scene(edit rng: random.Rng, name: Str, raw_grids: [RawGrid], views: [(Str, Viewport)]) {

@@ -1,5 +1,5 @@
 // The spec, written slowly and plainly. It looks at one point of ground at a time, and calls none
-// of the package's code. It isn't a .tests file, since test/full_size.stet uses it too.
+// of the package's code. It isn't a .tests file, since the scripts in test/ use it too.
 
 import wavegrids { Band, Hazard, Layout, Pixel, Reading, Viewport, Wave }
 
@@ -152,6 +152,12 @@ pub fn mean(parts: [Part]) -> F64? {
   }
 
   if area > 0.0 { volume / area } else { none }
+}
+
+// This is close enough for heights of up to 10.
+pub fn is_mean(pixel: Pixel, parts: [Part]) -> Bool {
+  expected = mean(parts) else return pixel == peak(parts)
+  pixel is :water(height) and (F64(height) - expected).abs() < 1e-6
 }
 
 // Returns the cells that a reading is the mean of, with each one's bilinear weight as its share.

@@ -22,7 +22,7 @@ pub fn time_to_add(scene: Scene, view: Viewport) -> Duration {
 // Other work on the machine can only make a round slower.
 fn best_time<E>(work: fn(Int) fails E) -> Duration fails E {
   var best = 1h
-  for round in 0..40 {
+  for round in 0..20 {
     start = Clock.monotonic()
     work(round)
     best = min(best, Clock.monotonic() - start)

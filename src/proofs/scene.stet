@@ -13,18 +13,27 @@ spec fn is_finished(pixel: F32, scene: Scene, frame: Frame, mode: Mode, at: Int)
   }
 }
 
-proof fn strip_finishes(
-  pixel: F32,
+// The pixels that have had their turn are finished, and the others are untouched.
+spec fn is_painted_up_to(
+  heights: [F32],
   scene: Scene,
-  frame: Frame,
+  plan: Plan,
   mode: Mode,
-  strip: Strip,
-  number: Int,
-  at: Int,
-) {
-  require strip.frame == frame, strip.rows.start == number * rows_per_strip
-  require strip.tiles == scene.tiles.filter(tile => shows_in(tile, frame, number))
-  require 0 <= at < rows_per_strip * frame.x.count
+  pass: Int,
+  start: Int,
+) -> Bool {
+  every at, height in heights {
+    if plan.has_done(at, pass, start) {
+      is_finished(height, scene, plan.frame, mode, at)
+    } else {
+      identical(height, uncovered_mark)
+    }
+  }
+}
+
+proof fn strip_finishes(pixel: F32, scene: Scene, frame: Frame, mode: Mode, strip: Strip, at: Int) {
+  require strip.is_cut_from(frame, scene.tiles)
+  require 0 <= at < (strip.rows.end - strip.rows.start) * frame.x.count
   require match mode {
     :average => identical(pixel, mean_of(scene.grids, strip.tiles, strip.place_of(at)))
     :peak => peak.is_peak_of(pixel, :up, scene.grids, strip.tiles, strip.place_of(at))
@@ -37,16 +46,16 @@ proof fn strip_finishes(
     )
   }
 
-  claim is_finished(pixel, scene, frame, mode, number * rows_per_strip * frame.x.count + at)
+  claim is_finished(pixel, scene, frame, mode, strip.rows.start * frame.x.count + at)
 
   place = strip.place_of(at)
-  position = number * rows_per_strip * frame.x.count + at
+  position = strip.rows.start * frame.x.count + at
   prove position.floor_div(frame.x.count) == place.row
     and position.floor_mod(frame.x.count) == place.column
-  prove number * rows_per_strip <= place.row < (number + 1) * rows_per_strip
+  prove strip.rows.start <= place.row < strip.rows.end
   prove every tile in scene.tiles {
     every cell: Cell {
-      if is_under(scene.grids, tile, cell, place) { shows_in(tile, frame, number) }
+      if is_under(scene.grids, tile, cell, place) { shows_in(tile, frame, strip.rows) }
     }
   } by {
     prove frame.x.ticks_between(place.column, tile.x.start, tile.x.end) > 0
@@ -54,11 +63,11 @@ proof fn strip_finishes(
   }
 
   prove every tile in scene.tiles {
-    if is_shown(tile, place) { shows_in(tile, frame, number) }
+    if is_shown(tile, place) { shows_in(tile, frame, strip.rows) }
   }
 
-  strip_has_the_total(:area, scene.grids, scene.tiles, place, number)
-  strip_has_the_total(:volume, scene.grids, scene.tiles, place, number)
+  strip_has_the_total(:area, scene.grids, scene.tiles, place, strip.rows)
+  strip_has_the_total(:volume, scene.grids, scene.tiles, place, strip.rows)
   prove identical(waterless(strip.tiles, place), waterless(scene.tiles, place))
 }
 
@@ -68,19 +77,19 @@ proof fn strip_has_the_total(
   grids: [Grid],
   tiles: [Tile],
   place: Place,
-  number: Int,
+  rows: Span,
 ) {
   require every tile in tiles {
-    if is_shown(tile, place) { shows_in(tile, place.frame, number) }
+    if is_shown(tile, place) { shows_in(tile, place.frame, rows) }
   }
 
   claim identical(
-    total(measure, grids, tiles.filter(tile => shows_in(tile, place.frame, number)), place),
+    total(measure, grids, tiles.filter(tile => shows_in(tile, place.frame, rows)), place),
     total(measure, grids, tiles, place),
   )
 
   if tiles.size > 0 {
-    strip_has_the_total(measure, grids, tiles[..tiles.size - 1], place, number)
+    strip_has_the_total(measure, grids, tiles[..tiles.size - 1], place, rows)
   }
 }
 
@@ -135,16 +144,13 @@ internal proof fn painted_strip(
   direction: Direction,
   scene: Scene,
   strip: Strip,
-  number: Int,
   at: Int,
   spot: Spot,
 ) {
-  require strip.frame.is_of(spot.view), strip.rows.start == number * rows_per_strip
-  require strip.tiles == scene.tiles.filter(tile => shows_in(tile, strip.frame, number))
-  require 0 <= at < rows_per_strip * spot.view.columns
+  require strip.frame.is_of(spot.view), strip.is_cut_from(strip.frame, scene.tiles)
+  require 0 <= at < (strip.rows.end - strip.rows.start) * spot.view.columns
   require 0 <= spot.column < spot.view.columns, 0 <= spot.row < spot.view.rows
-  require spot.row * spot.view.columns + spot.column
-    == number * rows_per_strip * spot.view.columns + at
+  require spot.row * spot.view.columns + spot.column == strip.rows.start * spot.view.columns + at
   require peak.is_peak_of(
     direction.turn(pixel),
     direction,
@@ -156,6 +162,6 @@ internal proof fn painted_strip(
   claim if direction is :down { is_trough(pixel_of(pixel), scene.grids, spot) }
 
   mode = if direction is :up { Mode.peak } else { Mode.trough }
-  strip_finishes(pixel, scene, strip.frame, mode, strip, number, at)
+  strip_finishes(pixel, scene, strip.frame, mode, strip, at)
   finished_peak(pixel, scene, strip.frame, mode, spot)
 }

@@ -2,20 +2,41 @@
 
 part of strips
 
-proof fn shows_in_rows(tile: Tile, frame: Frame, strip: Int, columns: Span, rows: Span) {
+proof fn shows_in_rows(tile: Tile, frame: Frame, wanted: Span, columns: Span, rows: Span) {
   require 0 <= columns.start < columns.end <= frame.x.count,
     frame.x.ticks_between(columns.start, tile.x.start, tile.x.end) > 0
   require every row: Int {
     (rows.start <= row < rows.end) == (frame.y.ticks_between(row, tile.y.start, tile.y.end) > 0)
   }
 
-  require 0 <= strip < 1 << 56, 0 <= rows.start < rows.end or rows.start == rows.end == 0
-  claim shows_in(tile, frame, strip)
-    == (rows.start / rows_per_strip <= strip < rows.end.ceil_div(rows_per_strip))
+  spec first = max(rows.start, wanted.start)
+  claim shows_in(tile, frame, wanted) == (first < min(rows.end, wanted.end))
 
-  prove if rows.start / rows_per_strip <= strip < rows.end.ceil_div(rows_per_strip) {
-    frame.y.ticks_between(max(rows.start, strip * rows_per_strip), tile.y.start, tile.y.end) > 0
-  }
+  prove if first < rows.end { frame.y.ticks_between(first, tile.y.start, tile.y.end) > 0 }
+}
+
+proof fn meets_row(axis: PixelAxis, row: Int, span: Span) {
+  require 0 <= row < axis.count
+
+  spec ground = axis.ground_under(Span { start: row, end: row + 1 })
+  claim span.overlap(ground).is_empty() != (axis.ticks_between(row, span.start, span.end) > 0)
+
+  size = axis.ground.end - axis.ground.start
+  (from, to) = (max(span.start, axis.ground.start), min(span.end, axis.ground.end))
+  prove axis.ground.start <= ground.start < ground.end <= axis.ground.end
+  prove (from < to)
+    == ((from - axis.ground.start) * axis.count < (to - axis.ground.start) * axis.count)
+  prove (from < ground.end) == ((from - axis.ground.start) * axis.count < (row + 1) * size)
+  prove (to > ground.start) == ((to - axis.ground.start) * axis.count > row * size)
+}
+
+// A row's tiles are the same, whether they're picked from its strip's or from all of them.
+pub proof fn row_has_its_tiles(tiles: [Tile], frame: Frame, rows: Span, row: Span) {
+  require rows.start <= row.start, row.end <= rows.end
+  claim tiles.filter(tile => shows_in(tile, frame, rows)).filter(tile => shows_in(tile, frame, row))
+    == tiles.filter(tile => shows_in(tile, frame, row))
+
+  if tiles.size > 0 { row_has_its_tiles(tiles[..tiles.size - 1], frame, rows, row) }
 }
 
 // The patch is the part of this tile that shows in the strip.

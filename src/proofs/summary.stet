@@ -12,6 +12,32 @@ spec fn is_right(record: Record, frames: [Snapshot], view: Viewport, band: Band,
   record.sums_up(frames, spot_at(view, at), band)
 }
 
+// The records that have had their turn have the new frame, and the others are untouched.
+spec fn is_added_up_to(
+  records: [Record],
+  before: Summary,
+  frame: Snapshot,
+  plan: Plan,
+  pass: Int,
+  start: Int,
+) -> Bool {
+  records.size == before.records.size and every at, record in records {
+    if plan.has_done(at, pass, start) {
+      is_right(record, before.frames + [frame], before.view, before.band, at)
+    } else {
+      identical(record, before.records[at])
+    }
+  }
+}
+
+// If the record `was` the summary's at this position, it's now right for one more frame.
+spec fn gains(record: Record, was: Record, summary: Summary, frame: Snapshot, at: Int) -> Bool {
+  0 <= at < summary.records.size
+    and if identical(was, summary.records[at]) {
+      is_right(record, summary.frames + [frame], summary.view, summary.band, at)
+    }
+}
+
 // `start` is where the strip begins in the summary, and `at` is the pixel's position in the strip.
 proof fn one_more_frame(
   record: Record,
@@ -25,15 +51,13 @@ proof fn one_more_frame(
   at: Int,
 ) {
   spec (view, band) = (summary.view, summary.band)
-  spec number = strip.rows.start / rows_per_strip
   spec frame = Snapshot { grids: scene.grids, time }
 
   require Int.min_value() <= time <= Int.max_value()
-  require strip.frame == summary.axes, strip.rows.start == number * rows_per_strip
-  require strip.tiles == scene.tiles.filter(tile => shows_in(tile, strip.frame, number))
+  require strip.is_cut_from(summary.axes, scene.tiles)
   require 0 <= start, start == strip.rows.start * view.columns
-  require 0 <= at < rows_per_strip * view.columns, start + at < summary.records.size
-  require identical(record, summary.records[start + at])
+  require 0 <= at < (strip.rows.end - strip.rows.start) * view.columns,
+    start + at < summary.records.size
   require peak.is_peak_of(peak_pixel, :up, scene.grids, strip.tiles, strip.place_of(at))
   require peak.is_peak_of(
     Direction.down.turn(trough_pixel),
@@ -43,20 +67,20 @@ proof fn one_more_frame(
     strip.place_of(at),
   )
 
-  claim is_right(
+  claim gains(
     record.merged(Record.of(peak_pixel, trough_pixel, time, band)),
-    summary.frames + [frame],
-    view,
-    band,
+    record,
+    summary,
+    frame,
     start + at,
   )
 
   spot = spot_at(view, start + at)
-  painted_strip(peak_pixel, :up, scene, strip, number, at, spot)
-  painted_strip(trough_pixel, :down, scene, strip, number, at, spot)
+  painted_strip(peak_pixel, :up, scene, strip, at, spot)
+  painted_strip(trough_pixel, :down, scene, strip, at, spot)
   one_frame(peak_pixel, trough_pixel, frame, spot, band)
   latest = Record.of(peak_pixel, trough_pixel, time, band)
-  more_frames(record, summary.frames, latest, [frame], spot, band)
+  more_frames(summary.records[start + at], summary.frames, latest, [frame], spot, band)
 }
 
 proof fn sees_as_much(summary: Summary, other: Summary, spot: Spot) {

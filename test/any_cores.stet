@@ -1,0 +1,89 @@
+// Checks scenes whose fine harbors are shared out row by row. Their pixels have to match the model,
+// and be the same on one core as on all of them. A Stet test only ever gets one.
+
+import cores
+import random
+import wavegrids { Band, Grid, Hazard, Layout, Mode, Picture, Scene, Summary, Viewport }
+import /tests/model { RawGrid, Sighting }
+
+const calm = Band { low: -9.9, high: 9.9 }
+
+fn any_grid(edit rng: random.Rng, x: Int, y: Int, cell_size: Int, cells: Int) -> RawGrid {
+  layout = Layout {
+    x,
+    y,
+    cell_width: cell_size,
+    cell_height: cell_size,
+    columns: cells,
+    rows: cells,
+  }
+
+  dry_quarters = rng.below(5)
+  var heights = List<F32>(), dry = List<Bool>()
+  for _ in 0..cells * cells {
+    heights.push(F32(rng.float() * 20.0 - 10.0))
+    dry.push(rng.below(4) < dry_quarters)
+  }
+
+  RawGrid { layout, heights, dry }
+}
+
+data Answers { pictures: List<Picture>, hazards: List<Hazard> }
+
+fn answers_for(grids: [RawGrid], view: Viewport) -> Answers {
+  scene = Scene.new(grids.map(raw => Grid.new(raw.layout, raw.heights, raw.dry)))
+  var summary = Summary.new(view, calm)
+  summary.add(scene, 7)
+  Answers {
+    pictures: Mode.all.map(mode => scene.paint(view, mode)),
+    hazards: List.filled_by(
+      view.columns * view.rows,
+      at => summary.at(at % view.columns, at / view.columns),
+    ),
+  }
+}
+
+fn check(answers: Answers, grids: [RawGrid], view: Viewport) {
+  for at, hazard in answers.hazards {
+    (column, row) = (at % view.columns, at / view.columns)
+    parts = model.parts_of_large(grids, view, column, row)
+    [average, peak, trough] =
+      answers.pictures.map(picture => picture.at(column, row)) else panic("there are three modes")
+    is_right = model.is_mean(average, parts)
+      and peak == model.peak(parts)
+      and trough == model.trough(parts)
+      and hazard == model.hazard([Sighting { time: 7, parts }], calm)
+
+    if not is_right { panic("pixel ({column}, {row}) disagrees with the model") }
+  }
+}
+
+fn main() {
+  var rng = random.new(1), trials = List<(List<RawGrid>, Viewport, Answers)>()
+  for _ in 0..16 {
+    rows = 1 + rng.below(50)
+    view = Viewport {
+      x: 0,
+      y: 0,
+      width: 3000,
+      height: rows * 100 + rng.below(100),
+      columns: 1 + rng.below(9),
+      rows,
+    }
+
+    var grids: List<RawGrid> = [any_grid(edit rng, -50, -50, 70, 40)]
+    for _ in 0..1 + rng.below(2) {
+      (x, y) = (rng.below(2500), rng.below(view.height) - 200)
+      grids.push(any_grid(edit rng, x, y, 1, 800))
+    }
+
+    answers = answers_for(grids, view)
+    check(answers, grids, view)
+    trials.push((grids, view, answers))
+  }
+
+  cores.at_most(1)
+  for (grids, view, answers) in trials {
+    if answers_for(grids, view) != answers { panic("one core gave other answers") }
+  }
+}
