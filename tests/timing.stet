@@ -4,6 +4,15 @@ import wavegrids { Band, Grid, Layout, Mode, Scene, Summary, Viewport }
 
 pub const calm = Band { low: -0.25, high: 0.25 }
 
+pub const large_map = Viewport {
+  x: 0,
+  y: 0,
+  width: 160_000,
+  height: 90_000,
+  columns: 3840,
+  rows: 2160,
+}
+
 // Square cells, which are all water of height 1.
 pub fn level_grid(x: Int, y: Int, cell_size: Int, columns: Int, rows: Int) -> Grid {
   layout = Layout { x, y, cell_width: cell_size, cell_height: cell_size, columns, rows }
@@ -17,6 +26,16 @@ pub fn time_to_paint(scene: Scene, view: Viewport, mode: Mode) -> Duration {
 pub fn time_to_add(scene: Scene, view: Viewport) -> Duration {
   var summary = Summary.new(view, calm)
   best_time(round => summary.add(scene, round))
+}
+
+// Prints and returns whether adding a frame to the large map takes at most four times as long as
+// painting its peaks.
+pub fn adds_quickly(name: Str, scene: Scene) -> Bool {
+  (adding, painting) = (time_to_add(scene, large_map), time_to_paint(scene, large_map, :peak))
+  is_quick = adding <= painting * 4
+  verdict = if is_quick { "ok" } else { "TOO SLOW" }
+  Console.print("{verdict}: {name}: {adding} to add, and {painting} to paint")
+  is_quick
 }
 
 // Other work on the machine can only make a round slower.
