@@ -27,6 +27,6 @@ None.
 - A picture holds heights, and the caller chooses the colors.
 - A scene is meant for up to some thousands of grids, and an average is only as exact as 64-bit sums. The owner accepts both limits.
 - With a fine harbor in an ocean, adding a frame and painting an average each have to take at most half as long on four cores as on one. The work under a single row of pixels needn't be shared.
-- Adding a frame has to take no longer than a few paintings of it.
+- Adding a small frame to a large map has to take at most four times as long as painting its peaks. Where coarse cells fill the whole map, the owner accepts the ratio that README.md gives.
 - A gauge leaves out a neighbor that's dry or completely hidden, and scales up the other weights. A partly hidden neighbor counts in full. The owner has settled both.
 - A gauge reading has to take no longer than listing one pixel's sources, but the owner accepts about twice as long among thousands of grids. It needs to be only as exact as an average.

@@ -123,16 +123,25 @@ arrival or a flooding. To avoid that, leave the coarse grids out of the scenes t
   that area, with 64-bit sums that are rounded to F32 at the end.
 
 ## Speed
-test/full_size.stet measures these. They're from four cores of a Xeon server.
+test/full_size.stet measures these. They're from four cores of an EPYC server, and a Xeon took two
+to five times as long.
 
 | Scene | `Scene.new` | 640 × 480, peak / average | 3840 × 2160, peak / average |
 |-|-|-|-|
-| 5 nested grids, 84 million cells | under 1 ms | 25 / 50 ms | 50 / 95 ms |
-| 10,001 scattered grids, 40 million cells | 50 ms | 25 / 35 ms | 65 / 90 ms |
+| 5 nested grids, 84 million cells | under 1 ms | 5 / 15 ms | 13 / 25 ms |
+| 10,001 scattered grids, 40 million cells | 17 ms | 11 / 15 ms | 28 / 34 ms |
 
-A trough takes about as long as a peak. Adding a frame to a summary takes 2 to 3.5 times as long as
-painting its peaks. A summary takes 56 bytes a pixel, however many frames it has.
-test/long_run.stet peaks at about 18 MB after 10 frames, and the same after 1,000.
+A trough takes about as long as a peak. Adding a frame to a summary takes longer the more pixels it
+covers:
+
+| The frame | Adding it, against painting its peaks |
+|-|-|
+| A small one in a large map | A tenth as long for one harbor, and about as long for strips that run the map's height |
+| Fine cells that fill the map, as above | 2 to 3 times as long |
+| Coarse cells that fill the map | 4 to 6 times as long, and up to about 8 on one core or on the Xeon |
+
+A summary takes 56 bytes a pixel, however many frames it has. test/long_run.stet peaks at about
+20 MB after 10 frames, and the same after 1,000.
 
 Painting and adding share out the work in strips of 16 rows of pixels. A strip that has much of the
 work, as over a fine harbor in an ocean, is shared out row by row. **The work under a single row of
@@ -212,10 +221,13 @@ Only tested:
 - **That a summary's memory doesn't grow with its frames,** by test/long_run.stet.
 - **That one core gives the same answers as several,** by test/any_cores.stet.
 - **That a fine harbor takes at most half as long on four cores as on one,** by slow/busy_cores.stet.
-  It needs four idle cores, so run it by hand after a change to painting:
-  `stet build slow/busy_cores.stet -o tmp/busy_cores && tmp/busy_cores`.
+- **That adding a small frame to a large map takes at most four times as long as painting its
+  peaks,** by test/large_map.stet for one harbor, and slow/small_frames.stet for other shapes.
 - **That a tiny grid doesn't cost a giant one,** by painting a cell of 1 unit inside one of 2^60. The
-  times above are measured, and no test limits them.
+  other times above are measured, and no test limits them.
+
+The scripts in slow/ need four idle cores, so `stet test --scripts` doesn't run them. Run each by
+hand after a change to painting or adding, as in `stet build slow/busy_cores.stet -o tmp/x && tmp/x`.
 
 The tests compare peaks, troughs, averages and sources with a plain model that shares no code with
 the package. They check every pixel of random scenes, including crowded ones, long ones and ones with

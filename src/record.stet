@@ -82,10 +82,12 @@ pub inline fn Record.merge(edit self, other: Record) {
     (@lowest, @lowest_time) = (other.lowest, other.lowest_time)
   }
 
-  @first_outside = min(@first_outside, other.first_outside)
-  @first_wet = min(@first_wet, other.first_wet)
-  @first_dry = min(@first_dry, other.first_dry)
-  @has_been_dry = @has_been_dry or other.has_been_dry
+  // Most frames change few records, and one that isn't written needn't go back to memory.
+  if other.first_outside < @first_outside { @first_outside = other.first_outside }
+  if other.first_wet < @first_wet { @first_wet = other.first_wet }
+  if other.has_been_dry and (not @has_been_dry or other.first_dry < @first_dry) {
+    (@has_been_dry, @first_dry) = (true, other.first_dry)
+  }
 }
 
 pub fn Record.hazard(self, band: Band) -> Hazard {

@@ -84,17 +84,50 @@ fn add_strip(
     and start + records.size == strip.rows.end * strip.frame.x.count <= before.records.size
   claim every at, record in records { gains(record, (old records)[at], before, frame, start + at) }
 
+  // An uncovered pixel changes nothing, and a small frame leaves most of a large map uncovered.
+  if strip.tiles.is_empty() {
+    prove every at, record in records { gains(record, record, before, frame, start + at) } by {
+      one_more_frame(record, uncovered_mark, uncovered_mark, before, scene, time, strip, start, at)
+    }
+
+    return
+  }
+
   peaks = paint_strip(strip, scene, :up, records.size)
   troughs = paint_strip(strip, scene, :down, records.size)
-  for at in 0..records.size {
+  var at: Size = 0
+  while at < records.size {
     invariant every i in at..records.size { identical(records[i], (old records)[i]) }
     invariant every i in 0..at {
       gains(records[i], (old records)[i], before, frame, start + i)
     }
 
+    if peaks[at].is_nan() {
+      next = next_covered(peaks, at)
+      prove every i in at..next { gains(records[i], records[i], before, frame, start + i) } by {
+        one_more_frame(records[i], peaks[i], troughs[i], before, scene, time, strip, start, i)
+      }
+
+      at = next
+      continue
+    }
+
     proof one_more_frame(records[at], peaks[at], troughs[at], before, scene, time, strip, start, at)
     records[at].merge(Record.of(peaks[at], troughs[at], time, band))
+    at += 1
   }
+}
+
+// Returns the position of the first covered pixel after `from`, or the end if there's none.
+simd fn next_covered(pixels: [F32], from: Size) -> Size {
+  require from < pixels.size
+  claim from < result <= pixels.size and every at in from + 1..result { pixels[at].is_nan() }
+
+  for at in from + 1..pixels.size {
+    if not pixels[at].is_nan() { return at }
+  }
+
+  pixels.size
 }
 
 fn paint_strip(strip: Strip, scene: Scene, direction: Direction, size: Size) -> List<F32> {
