@@ -133,6 +133,7 @@ pub proof fn no_water_comes_through_a_corner(scene: Scene, own: Cell, x: Int, y:
     near_is_next(layout.cell_height, layout.rows, own.row, cell.row, y - layout.y)
   }
 
+  // So the own cell is the only one that's blended.
   prove every cell: Cell {
     if is_blended(scene.grids, cell, x, y) { cell == own }
   }

@@ -98,6 +98,8 @@ fn add_strip(
   var at: Size = 0
   while at < records.size {
     invariant every i in at..records.size { identical(records[i], (old records)[i]) }
+
+    // The earlier records have the new frame, whether they were merged or skipped.
     invariant every i in 0..at {
       gains(records[i], (old records)[i], before, frame, start + i)
     }

@@ -52,7 +52,6 @@ proof fn strip_finishes(pixel: F32, scene: Scene, frame: Frame, mode: Mode, stri
   position = strip.rows.start * frame.x.count + at
   prove position.floor_div(frame.x.count) == place.row
     and position.floor_mod(frame.x.count) == place.column
-  prove strip.rows.start <= place.row < strip.rows.end
   prove every tile in scene.tiles {
     every cell: Cell {
       if is_under(scene.grids, tile, cell, place) { shows_in(tile, frame, strip.rows) }
@@ -60,10 +59,6 @@ proof fn strip_finishes(pixel: F32, scene: Scene, frame: Frame, mode: Mode, stri
   } by {
     prove frame.x.ticks_between(place.column, tile.x.start, tile.x.end) > 0
     prove frame.y.ticks_between(place.row, tile.y.start, tile.y.end) > 0
-  }
-
-  prove every tile in scene.tiles {
-    if is_shown(tile, place) { shows_in(tile, frame, strip.rows) }
   }
 
   strip_has_the_total(:area, scene.grids, scene.tiles, place, strip.rows)

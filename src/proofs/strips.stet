@@ -22,12 +22,8 @@ proof fn meets_row(axis: PixelAxis, row: Int, span: Span) {
   claim span.overlap(ground).is_empty() != (axis.ticks_between(row, span.start, span.end) > 0)
 
   size = axis.ground.end - axis.ground.start
-  (from, to) = (max(span.start, axis.ground.start), min(span.end, axis.ground.end))
-  prove axis.ground.start <= ground.start < ground.end <= axis.ground.end
-  prove (from < to)
-    == ((from - axis.ground.start) * axis.count < (to - axis.ground.start) * axis.count)
+  from = max(span.start, axis.ground.start)
   prove (from < ground.end) == ((from - axis.ground.start) * axis.count < (row + 1) * size)
-  prove (to > ground.start) == ((to - axis.ground.start) * axis.count > row * size)
 }
 
 // A row's tiles are the same, whether they're picked from its strip's or from all of them.
