@@ -124,7 +124,7 @@ arrival or a flooding. To avoid that, leave the coarse grids out of the scenes t
 
 ## Speed
 test/full_size.stet measures these. They're from four cores of an EPYC server, and a Xeon took two
-to five times as long.
+to five times as long. The times at the end of this section are from the Xeon.
 
 | Scene | `Scene.new` | 640 × 480, peak / average | 3840 × 2160, peak / average |
 |-|-|-|-|
@@ -138,7 +138,7 @@ covers:
 |-|-|
 | A small one in a large map | A tenth as long for one harbor, and about as long for strips that run the map's height |
 | Fine cells that fill the map, as above | 2 to 3 times as long |
-| Coarse cells that fill the map | 4 to 6 times as long, and up to about 8 on one core or on the Xeon |
+| Coarse cells that fill the map | 4 to 6 times as long on the EPYC, about 7 on the Xeon, and up to 8 on one core |
 
 A summary takes 56 bytes a pixel, however many frames it has. test/long_run.stet peaks at about
 20 MB after 10 frames, and the same after 1,000.
@@ -146,7 +146,7 @@ A summary takes 56 bytes a pixel, however many frames it has. test/long_run.stet
 Painting and adding share out the work in strips of 16 rows of pixels. A strip that has much of the
 work, as over a fine harbor in an ocean, is shared out row by row. **The work under a single row of
 pixels is never shared,** so a harbor that fits under one row is read by one core. A strip also stays
-whole if its cells are too few to pay for splitting it, which takes about 64 to a pixel. So a
+whole if its cells are too few to pay for splitting it, which takes 64 or more to a pixel. So a
 viewport with very few rows, over coarse cells, can't keep every core busy.
 
 A cell or a picture's pixel takes 4 bytes, and painting never reads a cell that's hidden or out of

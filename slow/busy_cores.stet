@@ -4,16 +4,7 @@
 import cores
 import random
 import wavegrids { Grid, Scene, Viewport }
-import /tests/timing { level_grid, time_to_add, time_to_paint }
-
-const whole_ocean = Viewport {
-  x: 0,
-  y: 0,
-  width: 1_280_000,
-  height: 960_000,
-  columns: 640,
-  rows: 480,
-}
+import /tests/timing { level_grid, time_to_add, time_to_paint, whole_ocean }
 
 data Trial { name: Text, scene: Scene, view: Viewport }
 

@@ -5,6 +5,7 @@ import cores
 import random
 import wavegrids { Band, Grid, Hazard, Layout, Mode, Picture, Scene, Summary, Viewport }
 import /tests/model { RawGrid, Sighting }
+import /tests/timing { level_grid, whole_ocean }
 
 const calm = Band { low: -9.9, high: 9.9 }
 
@@ -58,7 +59,20 @@ fn check(answers: Answers, grids: [RawGrid], view: Viewport) {
   }
 }
 
+// 16 million of the harbor's cells are under 25 of the ocean's pixels.
+fn check_level_ocean() {
+  scene = Scene.new([level_grid(0, 0, 4000, 320, 240), level_grid(600_000, 480_000, 2, 4096, 4096)])
+  var summary = Summary.new(whole_ocean, calm)
+  summary.add(scene, 0)
+  for picture in Mode.all.map(mode => scene.paint(whole_ocean, mode))
+      + [summary.highest(), summary.lowest()] {
+    if picture.heights.any(height => height != 1.0) { panic("level water isn't level") }
+  }
+}
+
 fn main() {
+  check_level_ocean()
+
   var rng = random.new(1), trials = List<(List<RawGrid>, Viewport, Answers)>()
   for _ in 0..16 {
     rows = 1 + rng.below(50)

@@ -4,6 +4,15 @@ import wavegrids { Band, Grid, Layout, Mode, Scene, Summary, Viewport }
 
 pub const calm = Band { low: -0.25, high: 0.25 }
 
+pub const whole_ocean = Viewport {
+  x: 0,
+  y: 0,
+  width: 1_280_000,
+  height: 960_000,
+  columns: 640,
+  rows: 480,
+}
+
 pub const large_map = Viewport {
   x: 0,
   y: 0,
