@@ -42,3 +42,12 @@ test "a strip stays whole if its work is small, is under one row, or is like the
   expect single_rows([square(0, 1, 1024)], 2000).is_empty()
   expect single_rows([square(0, 1, 4800)], 10).is_empty()
 }
+
+test "a short last strip can go out row by row" {
+  layout = Layout { x: 500, y: 8000, cell_width: 1, cell_height: 1, columns: 500, rows: 2000 }
+  cells = layout.columns * layout.rows
+  scene = Scene.new([Grid.new(layout, List.filled(cells, F32(1.0)), List.filled(cells, false))])
+  view = Viewport { x: 0, y: 0, width: 1500, height: 10_000, columns: 3, rows: 20 }
+  plan = Plan.new(Frame.new(view), scene.grids, scene.tiles)
+  expect rows_from(0, 20).filter(row => plan.strip_at(1, row * 3) is not none) == rows_from(16, 4)
+}

@@ -1,10 +1,11 @@
 // Scenes with more grids, cells or pixels than `any_grids` and `any_view` have.
 
 import random
-import wavegrids { Layout, Viewport }
+import wavegrids { Grid, Layout, Mode, Pixel, Scene, Viewport }
 import ./checks { expect_pictures, expect_readings }
 import ./model { RawGrid }
-import ./samples { any_cells, scene_of }
+import ./runs { summary_of }
+import ./samples { any_cells, pixels_of, scene_of }
 
 fn expect_model(grids: [RawGrid], view: Viewport) {
   expect_pictures(grids, view, (column, row) => model.parts_of(grids, view, column, row))
@@ -86,4 +87,23 @@ test "grids and pictures can be hundreds of cells and pixels long" (seed: u64) {
       Viewport { x: 0, y: 0, width: 5, height: size, columns: 2, rows: pixels }
     },
   )
+}
+
+// A million cells lie under the last four rows, which are a short strip that goes out row by row.
+test "fine cells can fill just the last few rows of a picture" {
+  layout = Layout { x: 500, y: 8000, cell_width: 1, cell_height: 1, columns: 500, rows: 2000 }
+  heights = List.filled_by(1_000_000, i => F32(i / 250_000))
+  scene = Scene.new([Grid.new(layout, heights, List.filled(heights.size, false))])
+  view = Viewport { x: 0, y: 0, width: 1500, height: 10_000, columns: 3, rows: 20 }
+
+  var expected = List.filled(3 * 20, Pixel.uncovered)
+  for row in 16..20 { expected[3 * row + 1] = :water(F32(row - 16)) }
+  for mode in Mode.all { expect pixels_of(scene.paint(view, mode)) == expected }
+
+  summary = summary_of(view, [(5, scene)])
+  expect pixels_of(summary.highest()) == expected and pixels_of(summary.lowest()) == expected
+  for row in 16..20 {
+    :water(wave) = summary.at(1, row) else panic("the pixel should be water")
+    expect wave.arrival == if row == 16 { none } else { some(5) }
+  }
 }

@@ -116,6 +116,17 @@ test "several grids can hide a neighbor together, but one unit of its own keeps 
   expect wholly.reading_at(3, 3) == :water(2.4)
 }
 
+test "where equally fine grids overlap, the later one hides the other's cell" {
+  (west, east) = (row_of(0, 100, [0.5, 1.5]), row_of(100, 100, [1.5, 2.5]))
+  east_later = Scene.new([west, east])
+  expect east_later.reading_at(75, 50) == :water(0.5)
+  expect east_later.reading_at(100, 50) == :water(1.5)
+
+  west_later = Scene.new([east, west])
+  expect west_later.reading_at(75, 50) == :water(0.75)
+  expect west_later.reading_at(100, 50) == :water(1.0)
+}
+
 const basin = Layout { x: 0, y: 0, cell_width: 100, cell_height: 100, columns: 2, rows: 2 }
 
 test "a reading leaves out water that's behind a diagonal wall" {
@@ -132,6 +143,17 @@ test "a reading leaves out water that's behind a diagonal wall" {
 test "one wet neighbor joins the opposite cell to the reading" {
   cells: [F32?; 4] = each([0.0, 1.0, none, 10.0], [0.0, none, 1.0, 10.0])
   expect Scene.new([grid_of(basin, cells)]).reading_at(75, 75) == :water(1.0)
+}
+
+test "at a center or an edge, a reading blends only along the other axis" {
+  dry_east = Scene.new([grid_of(basin, [0.0, none, 8.0, 20.0])])
+  dry_south = Scene.new([grid_of(basin, [0.0, 4.0, none, 20.0])])
+  edge_or_center = each(25, 50)
+  expect dry_east.reading_at(edge_or_center, 75) == :water(2.0)
+  expect dry_east.reading_at(75, edge_or_center) == :water(0.0)
+  expect dry_east.reading_at(175, 125) == :water(20.0)
+  expect dry_south.reading_at(75, edge_or_center) == :water(1.0)
+  expect dry_south.reading_at(edge_or_center, 75) == :water(0.0)
 }
 
 test "hidden cells make a wall too, but one that's partly hidden doesn't" {

@@ -99,6 +99,26 @@ test "a quay whose grid came late has a dry time, but no flooding" {
     == wave((3.0, 120), (3.0, 120), arrival: 120, flooding: 120, dry_time: 60)
 }
 
+test "leaving out the coarse grid hides a wave that passes while the fine one is missing" {
+  expect at_quay([(0, [sea(0.0), quay(0.0)]), (60, [sea(3.0)]), (120, [sea(0.125), quay(0.125)])])
+    == wave((3.0, 60), (0.0, 0), arrival: 60)
+  expect at_quay([(0, [quay(0.0)]), (60, []), (120, [quay(0.125)])]) == wave((0.125, 120), (0.0, 0))
+}
+
+test "land floods only in a pixel that has no sea" {
+  frames = [
+    (0, Scene.new([row_of(0, 1, [0.0, none, none])])),
+    (60, Scene.new([row_of(0, 1, [3.0, 3.0, 3.0])])),
+  ]
+
+  shore = Viewport { x: 0, y: 0, width: 3, height: 1, columns: 1, rows: 1 }
+  risen = wave((3.0, 60), (0.0, 0), arrival: 60)
+  flooded = wave((3.0, 60), (3.0, 60), arrival: 60, flooding: 60, dry_time: 0)
+  expect hazards_of(summary_of(shore, frames)) == [risen]
+  expect hazards_of(summary_of(Viewport { ..shore, columns: 3 }, frames))
+    == [risen, flooded, flooded]
+}
+
 test "the dry time is the earliest one, and only water has it" {
   expect at_quay([(-30, [quay(none)]), (60, [quay(1.0)]), (120, [quay(none)])])
     == wave((1.0, 60), (1.0, 60), arrival: 60, flooding: 60, dry_time: -30)
