@@ -129,7 +129,7 @@ fn save_hazard_maps(view: Viewport) {
   var summary = Summary.new(view, Band { low: -0.25, high: 0.25 })
   for seconds in 0..run_seconds by 3 {
     front = -45_000 + wave_speed * seconds
-    frame = Scene.new([
+    scene = Scene.new([
       simulate_grid(-64_000, -30_000, 500, 160, 120, (x, y) => moving_wave_height(x, y, seconds)),
       simulate_grid(
         front - 6000,
@@ -141,7 +141,7 @@ fn save_hazard_maps(view: Viewport) {
       ),
     ])
 
-    summary.add(frame, seconds)
+    summary.add(scene, seconds)
   }
 
   highest = summary.highest()

@@ -13,7 +13,7 @@ import ./strips { Patch, Strip, patch_is_sound }
 
 // Every pixel has to start as uncovered.
 pub fn paint(strip: Strip, grids: [Grid], edit pixels: [F32]) {
-  proved require pixels.size <= (strip.rows.end - strip.rows.start) * strip.frame.x.count
+  proved require pixels.size <= (strip.rows.end - strip.rows.start) * strip.axes.x.count
   claim every at, pixel in pixels {
     if identical((old pixels)[at], uncovered_mark) {
       identical(pixel, mean_of(grids, strip.tiles, strip.place_of(at)))

@@ -28,7 +28,7 @@ pub proof fn no_water_comes_from_nowhere(scene: Scene, view: Viewport, column: I
       }
   }
 
-  place = Place { frame: Frame.new(view), column, row }
+  place = Place { axes: Axes.new(view), column, row }
   prove every cell: Cell {
     is_under_any(scene.grids, scene.tiles, cell, place) == contributes(scene.grids, cell, spot)
   } by {
@@ -62,7 +62,7 @@ pub proof fn other_cells_have_no_say(
   }
 
   if Scene.new(a) returns one and Scene.new(b) returns other {
-    place = Place { frame: Frame.new(view), column, row }
+    place = Place { axes: Axes.new(view), column, row }
     prove every cell: Cell {
       is_under_any(a, one.tiles, cell, place) == contributes(a, cell, spot)
     } by {

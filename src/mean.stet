@@ -20,8 +20,8 @@ pub spec fn waterless(tiles: [Tile], place: Place) -> F32 {
 }
 
 pub spec fn is_shown(tile: Tile, place: Place) -> Bool {
-  place.frame.x.ticks_between(place.column, tile.x.start, tile.x.end) > 0
-    and place.frame.y.ticks_between(place.row, tile.y.start, tile.y.end) > 0
+  place.axes.x.ticks_between(place.column, tile.x.start, tile.x.end) > 0
+    and place.axes.y.ticks_between(place.row, tile.y.start, tile.y.end) > 0
 }
 
 // Adds up the tiles that the pixel shows.
@@ -31,8 +31,8 @@ pub spec fn total(measure: Measure, grids: [Grid], tiles: [Tile], place: Place) 
   if tile.grid >= grids.size or not is_shown(tile, place) { return before }
 
   grid = grids[tile.grid]
-  columns = run_under(grid.x, tile.x, place.frame.x, place.column)
-  rows = run_under(grid.y, tile.y, place.frame.y, place.row)
+  columns = run_under(grid.x, tile.x, place.axes.x, place.column)
+  rows = run_under(grid.y, tile.y, place.axes.y, place.row)
   before + tile_sum(measure, grid, columns, rows)
 }
 

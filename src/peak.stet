@@ -23,7 +23,7 @@ pub inline fn Direction.turn(self, height: F32) -> F32 {
 
 // Every pixel has to start as uncovered.
 pub fn paint(strip: Strip, grids: [Grid], direction: Direction, edit pixels: [F32]) {
-  proved require pixels.size <= (strip.rows.end - strip.rows.start) * strip.frame.x.count
+  proved require pixels.size <= (strip.rows.end - strip.rows.start) * strip.axes.x.count
   claim every at, pixel in pixels {
     if (old pixels)[at].is_nan() {
       is_peak_of(direction.turn(pixel), direction, grids, strip.tiles, strip.place_of(at))

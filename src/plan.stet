@@ -9,51 +9,51 @@ import ./grid { Grid }
 import ./span { Span }
 import ./strips { Strip, row_has_its_tiles, rows_per_strip }
 import ./tiles { Tile }
-import ./viewport { Frame }
+import ./viewport { Axes }
 
 pub type Plan {
-  pub readonly frame: Frame,
+  pub readonly axes: Axes,
   pub readonly passes: Int,
   strips: List<Strip>,
   are_crowded: List<Bool>,
   pub readonly tiles: ProofOnly<List<Tile>>,
 }
-  claim strips.are_cut(@strips, @frame, @tiles) and @are_crowded.size == @strips.size
+  claim strips.are_cut(@strips, @axes, @tiles) and @are_crowded.size == @strips.size
   claim @passes == if @are_crowded.has(true) { 2 } else { 1 }
 
-pub fn Plan.new(frame: Frame, grids: [Grid], tiles: [Tile]) -> Plan {
-  claim result.frame == frame and result.tiles == tiles
+pub fn Plan.new(axes: Axes, grids: [Grid], tiles: [Tile]) -> Plan {
+  claim result.axes == axes and result.tiles == tiles
 
-  all_strips = strips.cut(frame, tiles)
+  all_strips = strips.cut(axes, tiles)
   costs = parallel.map(all_strips, strip => cost_of(strip, grids))
   all_work = costs.sum(cost => cost.work)
   are_crowded = costs.map(cost => cost.is_crowded(all_work))
   passes = if are_crowded.has(true) { 2 } else { 1 }
-  Plan { frame, passes, strips: all_strips, are_crowded, tiles: proof_only(tiles) }
+  Plan { axes, passes, strips: all_strips, are_crowded, tiles: proof_only(tiles) }
 }
 
 // Returns how many pixels a core takes at a time in a pass.
 pub fn Plan.step(self, pass: Int) -> Int {
-  (if pass == 0 { min(rows_per_strip, @frame.y.count) } else { 1 }) * @frame.x.count
+  (if pass == 0 { min(rows_per_strip, @axes.y.count) } else { 1 }) * @axes.x.count
 }
 
 // Returns the strip that begins at a position among the pixels, or none if it's the other pass's.
 pub fn Plan.strip_at(self, pass: Int, start: Int) -> Strip? {
-  spec end = min(start + @step(pass), @frame.x.count * @frame.y.count)
+  spec end = min(start + @step(pass), @axes.x.count * @axes.y.count)
   proved require 0 <= pass <= 1 and 0 <= start < end and start % @step(pass) == 0
   claim every at in start..end { (@pass_of(at) == pass) == (result is not none) }
   claim if result is some(strip) {
-    strip.is_cut_from(@frame, @tiles)
-      and strip.rows.start * @frame.x.count == start
-      and strip.rows.end * @frame.x.count == end
+    strip.is_cut_from(@axes, @tiles)
+      and strip.rows.start * @axes.x.count == start
+      and strip.rows.end * @axes.x.count == end
   }
 
-  row = start / @frame.x.count
+  row = start / @axes.x.count
   number = row / rows_per_strip
   if @are_crowded[number] != (pass == 1) { return none }
   if pass == 0 { return @strips[number] }
 
-  proof row_has_its_tiles(@tiles, @frame, @strips[number].rows, Span { start: row, end: row + 1 })
+  proof row_has_its_tiles(@tiles, @axes, @strips[number].rows, Span { start: row, end: row + 1 })
   @strips[number].row(row)
 }
 
@@ -61,7 +61,7 @@ pub fn Plan.strip_at(self, pass: Int, start: Int) -> Strip? {
 pub spec fn Plan.pass_of(self, at: Int) -> Int {
   claim 0 <= result < @passes
 
-  if @are_crowded.get(at / @frame.x.count / rows_per_strip) == true { 1 } else { 0 }
+  if @are_crowded.get(at / @axes.x.count / rows_per_strip) == true { 1 } else { 0 }
 }
 
 // The pixel at this position has had its turn, by the time that a pass gets to `start`.
@@ -84,7 +84,7 @@ data Cost { work: F64, one_row: F64, extra: F64 }
 fn Cost.is_crowded(self, all_work: F64) -> Bool { (@work - @one_row) * @work > @extra * all_work }
 
 fn cost_of(strip: Strip, grids: [Grid]) -> Cost {
-  Frame { x, y } = strip.frame
+  Axes { x, y } = strip.axes
   ground = y.ground_under(strip.rows)
   pixels_per_unit = F64(x.count) / F64(x.ground.size())
 

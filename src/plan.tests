@@ -22,7 +22,7 @@ fn rows_from(first: Int, count: Size) -> List<Int> { List.filled_by(count, i => 
 fn single_rows(take grids: List<Grid>, size: Int) -> List<Int> {
   scene = Scene.new(grids)
   view = Viewport { x: 0, y: 0, width: 64 * size, height: 480 * size, columns: 64, rows: 480 }
-  plan = Plan.new(Frame.new(view), scene.grids, scene.tiles)
+  plan = Plan.new(Axes.new(view), scene.grids, scene.tiles)
   rows_from(0, 480).filter(row => plan.passes == 2 and plan.strip_at(1, row * 64) is not none)
 }
 
@@ -48,6 +48,6 @@ test "a short last strip can go out row by row" {
   cells = layout.columns * layout.rows
   scene = Scene.new([Grid.new(layout, List.filled(cells, F32(1.0)), List.filled(cells, false))])
   view = Viewport { x: 0, y: 0, width: 1500, height: 10_000, columns: 3, rows: 20 }
-  plan = Plan.new(Frame.new(view), scene.grids, scene.tiles)
+  plan = Plan.new(Axes.new(view), scene.grids, scene.tiles)
   expect rows_from(0, 20).filter(row => plan.strip_at(1, row * 3) is not none) == rows_from(16, 4)
 }

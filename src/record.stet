@@ -8,7 +8,7 @@ import ./grid { dry_mark }
 import ./picture { pixel_of, uncovered_mark }
 import ./rules { Spot, is_peak, is_trough }
 import ./run_rules {
-  Snapshot, is_first_water, is_hazard, is_highest, is_lowest, is_outside, was_dry, was_never_water,
+  Frame, is_first_water, is_hazard, is_highest, is_lowest, is_outside, was_dry, was_never_water,
   was_seen,
 }
 

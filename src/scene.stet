@@ -20,7 +20,7 @@ import ./stepping { Run, Walk, cell_in_run, cells_in_walk, run_is_inside, run_un
 import ./stretches { Footprint, Stretch, are_in_order, hold }
 import ./strips { Strip, shows_in }
 import ./tiles { Tile, are_apart, divide_ground }
-import ./viewport { Frame, Viewport, ViewportError, is_valid }
+import ./viewport { Axes, Viewport, ViewportError, is_valid }
 
 // Ownership doesn't depend on the viewport, so one scene serves any number of pictures.
 pub type Scene { pub readonly grids: List<Grid>, internal readonly tiles: List<Tile> }
@@ -94,14 +94,14 @@ pub fn Scene.paint(self, view: Viewport, mode: Mode) -> Picture fails ViewportEr
   claim if succeeds and mode is :average {
     every row in 0..view.rows {
       every column in 0..view.columns {
-        place = Place { frame: Frame.new(view), column, row }
+        place = Place { axes: Axes.new(view), column, row }
         identical(result.heights[row * view.columns + column], mean_of(@grids, @tiles, place))
       }
     }
   }
 
-  frame = Frame.new(view)
-  plan = Plan.new(frame, @grids, @tiles)
+  axes = Axes.new(view)
+  plan = Plan.new(axes, @grids, @tiles)
   var heights = List.filled(view.columns * view.rows, uncovered_mark)
 
   for pass in 0..plan.passes {
@@ -117,12 +117,12 @@ pub fn Scene.paint(self, view: Viewport, mode: Mode) -> Picture fails ViewportEr
         :trough => peak.paint(strip, @grids, :down, edit pixels)
       }
 
-      prove every at, pixel in pixels { is_finished(pixel, self, frame, mode, start + at) } by {
-        strip_finishes(pixel, self, frame, mode, strip, at)
+      prove every at, pixel in pixels { is_finished(pixel, self, axes, mode, start + at) } by {
+        strip_finishes(pixel, self, axes, mode, strip, at)
       }
     })
   }
 
-  proof finished_picture(heights, self, frame, view, mode)
+  proof finished_picture(heights, self, axes, view, mode)
   Picture.new(view.columns, view.rows, heights)
 }

@@ -37,16 +37,16 @@ pub fn Scene.sources(self, view: Viewport, column: Int, row: Int) -> List<Source
 
   claim if succeeds { are_in_cell_order(result) }
 
-  frame = Frame.new(view)
-  pieces = pieces_under(self, frame, column, row)
-  spec place = Place { frame, column, row }
+  axes = Axes.new(view)
+  pieces = pieces_under(self, axes, column, row)
+  spec place = Place { axes, column, row }
   prove every cell: Cell {
     is_under_any(@grids, @tiles, cell, place) == contributes(@grids, cell, spot)
   } by {
     under_is_contributing(@grids, @tiles, cell, place, spot)
   }
 
-  pixel_area = i128(frame.x.pixel_ticks()) * frame.y.pixel_ticks()
+  pixel_area = i128(axes.x.pixel_ticks()) * axes.y.pixel_ticks()
   merged(pieces).map(piece => piece.source(@grids, pixel_area))
 }
 
@@ -79,9 +79,9 @@ fn Piece.source(self, grids: [Grid], pixel_area: i128) -> Source {
   Source { grid, column, row, height, share: F64(@area) / F64(pixel_area) }
 }
 
-fn pieces_under(scene: Scene, frame: Frame, pixel_column: Int, pixel_row: Int) -> List<Piece> {
-  require 0 <= pixel_column < frame.x.count, 0 <= pixel_row < frame.y.count
-  spec place = Place { frame, column: pixel_column, row: pixel_row }
+fn pieces_under(scene: Scene, axes: Axes, pixel_column: Int, pixel_row: Int) -> List<Piece> {
+  require 0 <= pixel_column < axes.x.count, 0 <= pixel_row < axes.y.count
+  spec place = Place { axes, column: pixel_column, row: pixel_row }
   claim every piece in result { is_under_any(scene.grids, scene.tiles, piece.cell, place) }
   claim every cell: Cell {
     if is_under_any(scene.grids, scene.tiles, cell, place) { include(result, cell) }
@@ -93,11 +93,11 @@ fn pieces_under(scene: Scene, frame: Frame, pixel_column: Int, pixel_row: Int) -
 
   for tile in scene.tiles {
     grid = scene.grids[tile.grid]
-    across.step(grid.x, tile.x, frame.x, just_column)
-    proof cells_in_walk(across, grid.x, tile.x, frame.x, just_column, pixel_column)
+    across.step(grid.x, tile.x, axes.x, just_column)
+    proof cells_in_walk(across, grid.x, tile.x, axes.x, just_column, pixel_column)
     columns = across.reaches.first() else continue
-    down.step(grid.y, tile.y, frame.y, just_row)
-    proof cells_in_walk(down, grid.y, tile.y, frame.y, just_row, pixel_row)
+    down.step(grid.y, tile.y, axes.y, just_row)
+    proof cells_in_walk(down, grid.y, tile.y, axes.y, just_row, pixel_row)
     rows = down.reaches.first() else continue
     prove across.first_pixel == pixel_column and down.first_pixel == pixel_row
 

@@ -1,4 +1,4 @@
-// Sums up the frames of a run, pixel by pixel. A frame here is a scene and a time.
+// Sums up the frames of a run, pixel by pixel. A frame is a scene and a time.
 
 part run_laws, proofs/summary
 
@@ -9,20 +9,20 @@ import ./picture { Picture, Pixel, pixel_of, uncovered_mark }
 import ./plan { Plan }
 import ./record { Hazard, Reading, Record, more_frames, no_frames, one_frame, reads_right }
 import ./rules { Spot, is_peak, is_trough }
-import ./run_rules { Snapshot, is_hazard, was_dry, was_seen }
+import ./run_rules { Frame, is_hazard, was_dry, was_seen }
 import ./scene { Scene, painted_strip }
 import ./strips { Strip }
-import ./viewport { Frame, Viewport, ViewportError, is_valid }
+import ./viewport { Axes, Viewport, ViewportError, is_valid }
 
 // It has one record for each pixel, row by row, and keeps nothing else of a frame.
 pub type Summary {
   pub readonly view: Viewport,
   pub readonly band: Band,
-  axes: Frame,
+  axes: Axes,
   records: List<Record>,
 
   // The frames that have been added. Only proofs have this, so it takes no memory.
-  frames: ProofOnly<List<Snapshot>> = proof_only([]),
+  frames: ProofOnly<List<Frame>> = proof_only([]),
 }
   claim @axes.is_of(@view) and @band.low <= @band.high
   claim @records.size == @view.columns * @view.rows
@@ -36,7 +36,7 @@ pub fn Summary.new(view: Viewport, band: Band) -> Summary fails ViewportError | 
     result.view == view and result.band == band and result.frames.is_empty()
   }
 
-  axes = Frame.new(view)
+  axes = Axes.new(view)
   band.check()
   prove every at: Int { is_right(Record.new(), [], view, band, at) } by {
     no_frames(spot_at(view, at), band)
@@ -47,7 +47,7 @@ pub fn Summary.new(view: Viewport, band: Band) -> Summary fails ViewportError | 
 
 // Adds a frame, on all cores. Frames can come in any order, share a time and have any grids.
 pub fn Summary.add(edit self, scene: Scene, time: Int) {
-  spec frame = Snapshot { grids: scene.grids, time }
+  spec frame = Frame { grids: scene.grids, time }
   claim identical(@frames, old @frames + [frame])
   claim @view == old @view and @band == old @band
 
@@ -77,11 +77,11 @@ fn add_strip(
   band: Band,
   before: ProofOnly<Summary>,
 ) {
-  spec frame = Snapshot { grids: scene.grids, time }
-  spec start = strip.rows.start * strip.frame.x.count
+  spec frame = Frame { grids: scene.grids, time }
+  spec start = strip.rows.start * strip.axes.x.count
   proved require strip.is_cut_from(before.axes, scene.tiles) and identical(band, before.band)
   proved require 0 <= start
-    and start + records.size == strip.rows.end * strip.frame.x.count <= before.records.size
+    and start + records.size == strip.rows.end * strip.axes.x.count <= before.records.size
   claim every at, record in records { gains(record, (old records)[at], before, frame, start + at) }
 
   // An uncovered pixel changes nothing, and a small frame leaves most of a large map uncovered.
@@ -133,7 +133,7 @@ simd fn next_covered(pixels: [F32], from: Size) -> Size {
 }
 
 fn paint_strip(strip: Strip, scene: Scene, direction: Direction, size: Size) -> List<F32> {
-  proved require size <= (strip.rows.end - strip.rows.start) * strip.frame.x.count
+  proved require size <= (strip.rows.end - strip.rows.start) * strip.axes.x.count
   claim result.size == size and every at, pixel in result {
     peak.is_peak_of(direction.turn(pixel), direction, scene.grids, strip.tiles, strip.place_of(at))
   }

@@ -42,20 +42,20 @@ pub fn divide_ground(footprints: [Footprint]) -> List<Tile> {
   for i in 1..edges.size {
     invariant is_swept(footprints, waiting, crossing, edges[i - 1])
 
-    // The ground before this band is divided as the claims say, and none after it is.
+    // The ground before these rows is divided as the claims say, and none from there on is.
     invariant tiling.ends_at(edges[i - 1]) and are_apart(tiling.tiles)
     invariant cover_below(tiling.tiles, footprints, edges[i - 1])
 
-    band = Span { start: edges[i - 1], end: edges[i] }
-    advance(edit waiting, edit crossing, band.start, proof_only(footprints))
-    prove is_swept(footprints, waiting, crossing, band.end)
+    rows = Span { start: edges[i - 1], end: edges[i] }
+    advance(edit waiting, edit crossing, rows.start, proof_only(footprints))
+    prove is_swept(footprints, waiting, crossing, rows.end)
     spec before = tiling.tiles
     stretches = divide_row(crossing)
     prove every stretch in stretches {
-      is_owned(Tile { grid: stretch.grid, x: stretch.x, y: band }, footprints)
+      is_owned(Tile { grid: stretch.grid, x: stretch.x, y: rows }, footprints)
     }
 
-    tiling.add_band(band, stretches)
+    tiling.add_rows(rows, stretches)
     prove every x: Int {
       every y: Int {
         if have(before, x, y) { have(tiling.tiles, x, y) }
@@ -63,7 +63,7 @@ pub fn divide_ground(footprints: [Footprint]) -> List<Tile> {
     }
 
     prove every x: Int {
-      every y in band.start..band.end {
+      every y in rows.start..rows.end {
         if hold(stretches, x) { have(tiling.tiles, x, y) }
       }
     }
@@ -92,20 +92,20 @@ fn advance(
   }
 }
 
-// `growing` has the positions of the tiles that reach the latest band, in order of x.
+// `growing` has the positions of the tiles that reach the latest row, in order of x.
 type Tiling { tiles: List<Tile> = [], growing: List<Size> = [] }
 
 // Adds the next run of rows. A stretch that hasn't changed makes its tile taller, so one grid's
 // edge doesn't cut up the others beside it.
-fn Tiling.add_band(edit self, band: Span, stretches: [Stretch]) {
-  proved require band.start < band.end and @ends_at(band.start) and are_apart(@tiles)
+fn Tiling.add_rows(edit self, rows: Span, stretches: [Stretch]) {
+  proved require rows.start < rows.end and @ends_at(rows.start) and are_apart(@tiles)
   proved require are_in_order(stretches, Int.max_value())
-  claim @ends_at(band.end) and are_apart(@tiles)
-  claim is_grown(@tiles, old @tiles, band, stretches)
+  claim @ends_at(rows.end) and are_apart(@tiles)
+  claim is_grown(@tiles, old @tiles, rows, stretches)
 
   // Each stretch is in a tile.
   claim @growing.size == stretches.size and every k, stretch in stretches {
-    @tiles[@growing[k]].x == stretch.x and @tiles[@growing[k]].y.start <= band.start
+    @tiles[@growing[k]].x == stretch.x and @tiles[@growing[k]].y.start <= rows.start
   }
 
   previous = replace(edit @growing, [])
@@ -113,23 +113,23 @@ fn Tiling.add_band(edit self, band: Span, stretches: [Stretch]) {
 
   var at = 0
   for done, stretch in stretches {
-    invariant is_grown(@tiles, old @tiles, band, stretches)
+    invariant is_grown(@tiles, old @tiles, rows, stretches)
     invariant every tile in @tiles {
-      tile.y.end <= band.start or (done > 0 and tile.x.end <= stretches[done - 1].x.end)
+      tile.y.end <= rows.start or (done > 0 and tile.x.end <= stretches[done - 1].x.end)
     }
 
     invariant @growing.size == done and every k in 0..done {
-      @tiles[@growing[k]].x == stretches[k].x and @tiles[@growing[k]].y.start <= band.start
+      @tiles[@growing[k]].x == stretches[k].x and @tiles[@growing[k]].y.start <= rows.start
     }
 
     while at < previous.size and @tiles[previous[at]].x.start < stretch.x.start { at += 1 }
 
     if previous.get(at) is some(index) and @tiles[index].stretch() == stretch {
-      @tiles[index].y.end = band.end
+      @tiles[index].y.end = rows.end
       @growing.push(index)
     } else {
       @growing.push(@tiles.size)
-      @tiles.push(Tile { grid: stretch.grid, x: stretch.x, y: band })
+      @tiles.push(Tile { grid: stretch.grid, x: stretch.x, y: rows })
     }
   }
 }

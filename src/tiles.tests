@@ -9,7 +9,7 @@ fn square(grid: Size, cell_area: Int, x: Int, y: Int, size: Int) -> Footprint {
 
 expect divide_ground([]).is_empty()
 
-test "a nested grid leaves a frame of four tiles" {
+test "a nested grid leaves four tiles around it" {
   expect divide_ground([square(0, 9, 0, 0, 9), square(1, 1, 3, 3, 3)]).map(t => t.grid)
     == [0, 0, 1, 0, 0]
 }

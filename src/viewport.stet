@@ -84,17 +84,17 @@ pub fn PixelAxis.ground_under(self, pixels: Span) -> Span {
   }
 }
 
-// A viewport that has been checked.
-pub data Frame { x: PixelAxis, y: PixelAxis }
+// The two axes of a viewport that has been checked.
+pub data Axes { x: PixelAxis, y: PixelAxis }
 
-pub fn Frame.new(view: Viewport) -> Frame fails ViewportError {
+pub fn Axes.new(view: Viewport) -> Axes fails ViewportError {
   claim succeeds == is_valid(view)
   claim if succeeds { result.is_of(view) }
 
   x = PixelAxis.new(view.x, view.width, view.columns)
   y = PixelAxis.new(view.y, view.height, view.rows)
   if view.columns.checked_mul(view.rows) is none { fail :too_large }
-  Frame { x, y }
+  Axes { x, y }
 }
 
 pub spec fn is_valid(view: Viewport) -> Bool {
@@ -107,7 +107,7 @@ pub spec fn is_valid(view: Viewport) -> Bool {
     and view.columns * view.rows <= Int.max_value()
 }
 
-pub spec fn Frame.is_of(self, view: Viewport) -> Bool {
+pub spec fn Axes.is_of(self, view: Viewport) -> Bool {
   @x.ground.start == view.x
     and @x.ground.end == view.x + view.width
     and @x.count == view.columns

@@ -1,7 +1,7 @@
 const view = Viewport { x: -5, y: 0, width: 10, height: 1, columns: 4, rows: 1 }
 
 fn pixels_over(start: Int, end: Int) -> (Int, Int) {
-  pixels = Frame.new(view).x.pixels_over(Span { start, end })
+  pixels = Axes.new(view).x.pixels_over(Span { start, end })
   (pixels.start, pixels.end)
 }
 
@@ -14,9 +14,9 @@ test "a span is shown by every pixel that it overlaps" {
 }
 
 test "a viewport has to be positive, and fit in 64 bits" {
-  expect Frame.new(Viewport { ..view, width: 0 }) fails :not_positive
-  expect Frame.new(Viewport { ..view, rows: -1 }) fails :not_positive
-  expect Frame.new(Viewport { ..view, width: 1 << 61 }) fails :too_large
-  expect Frame.new(Viewport { ..view, y: Int.max_value() }) fails :too_large
-  expect Frame.new(Viewport { ..view, columns: 1 << 32, rows: 1 << 32 }) fails :too_large
+  expect Axes.new(Viewport { ..view, width: 0 }) fails :not_positive
+  expect Axes.new(Viewport { ..view, rows: -1 }) fails :not_positive
+  expect Axes.new(Viewport { ..view, width: 1 << 61 }) fails :too_large
+  expect Axes.new(Viewport { ..view, y: Int.max_value() }) fails :too_large
+  expect Axes.new(Viewport { ..view, columns: 1 << 32, rows: 1 << 32 }) fails :too_large
 }

@@ -5,13 +5,13 @@ part of scene
 spec fn columns_under(grids: [Grid], tile: Tile, place: Place) -> Run {
   require tile.grid < grids.size
 
-  run_under(grids[tile.grid].x, tile.x, place.frame.x, place.column)
+  run_under(grids[tile.grid].x, tile.x, place.axes.x, place.column)
 }
 
 spec fn rows_under(grids: [Grid], tile: Tile, place: Place) -> Run {
   require tile.grid < grids.size
 
-  run_under(grids[tile.grid].y, tile.y, place.frame.y, place.row)
+  run_under(grids[tile.grid].y, tile.y, place.axes.y, place.row)
 }
 
 // The formula only reads cells that lie under the pixel.
@@ -35,16 +35,16 @@ proof fn shown_tile(scene: Scene, tile: Tile, place: Place) {
   prove owns(scene.grids, tile.grid, tile.x.end - 1, tile.y.end - 1)
 
   grid = scene.grids[tile.grid]
-  run_is_inside(grid.x, grid.layout.columns, tile.x, place.frame.x, place.column)
-  run_is_inside(grid.y, grid.layout.rows, tile.y, place.frame.y, place.row)
+  run_is_inside(grid.x, grid.layout.columns, tile.x, place.axes.x, place.column)
+  run_is_inside(grid.y, grid.layout.rows, tile.y, place.axes.y, place.row)
   (columns, rows) = (columns_under(scene.grids, tile, place), rows_under(scene.grids, tile, place))
   prove every column in columns.first..columns.last + 1 {
     every row in rows.first..rows.last + 1 {
       is_under(scene.grids, tile, Cell { grid: tile.grid, column, row }, place)
     }
   } by {
-    cell_in_run(grid.x, tile.x, place.frame.x, place.column, column)
-    cell_in_run(grid.y, tile.y, place.frame.y, place.row, row)
+    cell_in_run(grid.x, tile.x, place.axes.x, place.column, column)
+    cell_in_run(grid.y, tile.y, place.axes.y, place.row, row)
   }
 }
 
@@ -134,8 +134,8 @@ proof fn dry_mean(scene: Scene, place: Place) {
       }
     }
 
-    cell_in_run(scene.grids[tile.grid].x, tile.x, place.frame.x, place.column, columns.first)
-    cell_in_run(scene.grids[tile.grid].x, tile.x, place.frame.x, place.column, columns.last)
+    cell_in_run(scene.grids[tile.grid].x, tile.x, place.axes.x, place.column, columns.first)
+    cell_in_run(scene.grids[tile.grid].x, tile.x, place.axes.x, place.column, columns.last)
     dry_tile(scene.grids[tile.grid], columns, rows)
   }
 

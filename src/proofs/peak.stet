@@ -73,7 +73,7 @@ proof fn one_more_tile(
   at: Int,
 ) {
   require 0 <= done < strip.tiles.size, patch.is_of(strip, grids, strip.tiles[done])
-  require 0 <= at < (strip.rows.end - strip.rows.start) * strip.frame.x.count
+  require 0 <= at < (strip.rows.end - strip.rows.start) * strip.axes.x.count
   require is_peak_of(before, direction, grids, strip.tiles[..done], strip.place_of(at))
   require is_painted(pixel, before, direction, patch, at, patch.down.reaches.size)
   claim is_peak_of(pixel, direction, grids, strip.tiles[..done + 1], strip.place_of(at))

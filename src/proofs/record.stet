@@ -3,14 +3,14 @@
 part of record
 
 // The record is right for these frames, at this pixel.
-pub spec fn Record.sums_up(self, frames: [Snapshot], spot: Spot, band: Band) -> Bool {
+pub spec fn Record.sums_up(self, frames: [Frame], spot: Spot, band: Band) -> Bool {
   opaque
   @has_heights(frames, spot)
     and @has_first_outside(frames, spot, band)
     and @has_first_dry(frames, spot)
 }
 
-spec fn Record.has_heights(self, frames: [Snapshot], spot: Spot) -> Bool {
+spec fn Record.has_heights(self, frames: [Frame], spot: Spot) -> Bool {
   if @highest > dry_mark {
     is_highest(Reading { height: @highest, time: @highest_time }, frames, spot)
       and is_lowest(Reading { height: @lowest, time: @lowest_time }, frames, spot)
@@ -26,7 +26,7 @@ spec fn Record.has_heights(self, frames: [Snapshot], spot: Spot) -> Bool {
   }
 }
 
-spec fn Record.has_first_outside(self, frames: [Snapshot], spot: Spot, band: Band) -> Bool {
+spec fn Record.has_first_outside(self, frames: [Frame], spot: Spot, band: Band) -> Bool {
   (every seen: Reading {
     if was_seen(seen, frames, spot) and is_outside(seen.height, band) {
       @first_outside <= seen.time
@@ -37,7 +37,7 @@ spec fn Record.has_first_outside(self, frames: [Snapshot], spot: Spot, band: Ban
     })
 }
 
-spec fn Record.has_first_dry(self, frames: [Snapshot], spot: Spot) -> Bool {
+spec fn Record.has_first_dry(self, frames: [Frame], spot: Spot) -> Bool {
   (every time: Int {
     if was_dry(time, frames, spot) { @has_been_dry and @first_dry <= time }
   }) and if @has_been_dry { was_dry(@first_dry, frames, spot) } else { @first_dry == no_time }
@@ -45,7 +45,7 @@ spec fn Record.has_first_dry(self, frames: [Snapshot], spot: Spot) -> Bool {
 
 pub proof fn no_frames(spot: Spot, band: Band) { claim Record.new().sums_up([], spot, band) }
 
-pub proof fn one_frame(peak: F32, trough: F32, frame: Snapshot, spot: Spot, band: Band) {
+pub proof fn one_frame(peak: F32, trough: F32, frame: Frame, spot: Spot, band: Band) {
   require is_peak(pixel_of(peak), frame.grids, spot), is_trough(pixel_of(trough), frame.grids, spot)
   require Int.min_value() <= frame.time <= Int.max_value(), band.low <= band.high
   claim Record.of(peak, trough, frame.time, band).sums_up([frame], spot, band)
@@ -72,9 +72,9 @@ pub fn Record.merged(self, other: Record) -> Record {
 
 pub proof fn more_frames(
   a: Record,
-  a_frames: [Snapshot],
+  a_frames: [Frame],
   b: Record,
-  b_frames: [Snapshot],
+  b_frames: [Frame],
   spot: Spot,
   band: Band,
 ) {
@@ -92,7 +92,7 @@ pub proof fn more_frames(
   }
 }
 
-pub proof fn reads_right(record: Record, frames: [Snapshot], spot: Spot, band: Band) {
+pub proof fn reads_right(record: Record, frames: [Frame], spot: Spot, band: Band) {
   require record.sums_up(frames, spot, band), band.low <= band.high
   claim is_hazard(record.hazard(band), frames, spot, band)
 }

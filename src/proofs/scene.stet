@@ -3,9 +3,9 @@
 part of scene
 
 // What the picture holds at a position in its list, once that pixel's strip has been painted.
-spec fn is_finished(pixel: F32, scene: Scene, frame: Frame, mode: Mode, at: Int) -> Bool {
+spec fn is_finished(pixel: F32, scene: Scene, axes: Axes, mode: Mode, at: Int) -> Bool {
   opaque
-  place = Place { frame, column: at.floor_mod(frame.x.count), row: at.floor_div(frame.x.count) }
+  place = Place { axes, column: at.floor_mod(axes.x.count), row: at.floor_div(axes.x.count) }
   match mode {
     :average => identical(pixel, mean_of(scene.grids, scene.tiles, place))
     :peak => peak.is_peak_of(pixel, :up, scene.grids, scene.tiles, place)
@@ -24,16 +24,16 @@ spec fn is_painted_up_to(
 ) -> Bool {
   every at, height in heights {
     if plan.has_done(at, pass, start) {
-      is_finished(height, scene, plan.frame, mode, at)
+      is_finished(height, scene, plan.axes, mode, at)
     } else {
       identical(height, uncovered_mark)
     }
   }
 }
 
-proof fn strip_finishes(pixel: F32, scene: Scene, frame: Frame, mode: Mode, strip: Strip, at: Int) {
-  require strip.is_cut_from(frame, scene.tiles)
-  require 0 <= at < (strip.rows.end - strip.rows.start) * frame.x.count
+proof fn strip_finishes(pixel: F32, scene: Scene, axes: Axes, mode: Mode, strip: Strip, at: Int) {
+  require strip.is_cut_from(axes, scene.tiles)
+  require 0 <= at < (strip.rows.end - strip.rows.start) * axes.x.count
   require match mode {
     :average => identical(pixel, mean_of(scene.grids, strip.tiles, strip.place_of(at)))
     :peak => peak.is_peak_of(pixel, :up, scene.grids, strip.tiles, strip.place_of(at))
@@ -46,19 +46,19 @@ proof fn strip_finishes(pixel: F32, scene: Scene, frame: Frame, mode: Mode, stri
     )
   }
 
-  claim is_finished(pixel, scene, frame, mode, strip.rows.start * frame.x.count + at)
+  claim is_finished(pixel, scene, axes, mode, strip.rows.start * axes.x.count + at)
 
   place = strip.place_of(at)
-  position = strip.rows.start * frame.x.count + at
-  prove position.floor_div(frame.x.count) == place.row
-    and position.floor_mod(frame.x.count) == place.column
+  position = strip.rows.start * axes.x.count + at
+  prove position.floor_div(axes.x.count) == place.row
+    and position.floor_mod(axes.x.count) == place.column
   prove every tile in scene.tiles {
     every cell: Cell {
-      if is_under(scene.grids, tile, cell, place) { shows_in(tile, frame, strip.rows) }
+      if is_under(scene.grids, tile, cell, place) { shows_in(tile, axes, strip.rows) }
     }
   } by {
-    prove frame.x.ticks_between(place.column, tile.x.start, tile.x.end) > 0
-    prove frame.y.ticks_between(place.row, tile.y.start, tile.y.end) > 0
+    prove axes.x.ticks_between(place.column, tile.x.start, tile.x.end) > 0
+    prove axes.y.ticks_between(place.row, tile.y.start, tile.y.end) > 0
   }
 
   strip_has_the_total(:area, scene.grids, scene.tiles, place, strip.rows)
@@ -75,11 +75,11 @@ proof fn strip_has_the_total(
   rows: Span,
 ) {
   require every tile in tiles {
-    if is_shown(tile, place) { shows_in(tile, place.frame, rows) }
+    if is_shown(tile, place) { shows_in(tile, place.axes, rows) }
   }
 
   claim identical(
-    total(measure, grids, tiles.filter(tile => shows_in(tile, place.frame, rows)), place),
+    total(measure, grids, tiles.filter(tile => shows_in(tile, place.axes, rows)), place),
     total(measure, grids, tiles, place),
   )
 
@@ -88,15 +88,15 @@ proof fn strip_has_the_total(
   }
 }
 
-proof fn finished_picture(heights: [F32], scene: Scene, frame: Frame, view: Viewport, mode: Mode) {
-  require frame.is_of(view), heights.size == view.columns * view.rows
-  require every at, height in heights { is_finished(height, scene, frame, mode, at) }
+proof fn finished_picture(heights: [F32], scene: Scene, axes: Axes, view: Viewport, mode: Mode) {
+  require axes.is_of(view), heights.size == view.columns * view.rows
+  require every at, height in heights { is_finished(height, scene, axes, mode, at) }
   claim every row in 0..view.rows {
     every column in 0..view.columns {
       height = heights[row * view.columns + column]
       match mode {
         :average =>
-          identical(height, mean_of(scene.grids, scene.tiles, Place { frame, column, row }))
+          identical(height, mean_of(scene.grids, scene.tiles, Place { axes, column, row }))
         :peak => is_peak(pixel_of(height), scene.grids, Spot { view, column, row })
         :trough => is_trough(pixel_of(height), scene.grids, Spot { view, column, row })
       }
@@ -104,20 +104,20 @@ proof fn finished_picture(heights: [F32], scene: Scene, frame: Frame, view: View
   } by {
     at = row * view.columns + column
     if mode is not :average {
-      finished_peak(heights[at], scene, frame, mode, Spot { view, column, row })
+      finished_peak(heights[at], scene, axes, mode, Spot { view, column, row })
     }
   }
 }
 
-proof fn finished_peak(height: F32, scene: Scene, frame: Frame, mode: Mode, spot: Spot) {
-  require frame.is_of(spot.view),
+proof fn finished_peak(height: F32, scene: Scene, axes: Axes, mode: Mode, spot: Spot) {
+  require axes.is_of(spot.view),
     0 <= spot.column < spot.view.columns,
     0 <= spot.row < spot.view.rows
-  require is_finished(height, scene, frame, mode, spot.row * spot.view.columns + spot.column)
+  require is_finished(height, scene, axes, mode, spot.row * spot.view.columns + spot.column)
   claim if mode is :peak { is_peak(pixel_of(height), scene.grids, spot) }
   claim if mode is :trough { is_trough(pixel_of(height), scene.grids, spot) }
 
-  place = Place { frame, column: spot.column, row: spot.row }
+  place = Place { axes, column: spot.column, row: spot.row }
   prove if mode is :peak {
     peak.is_peak_of(height, :up, scene.grids, scene.tiles, place)
   }
@@ -142,7 +142,7 @@ internal proof fn painted_strip(
   at: Int,
   spot: Spot,
 ) {
-  require strip.frame.is_of(spot.view), strip.is_cut_from(strip.frame, scene.tiles)
+  require strip.axes.is_of(spot.view), strip.is_cut_from(strip.axes, scene.tiles)
   require 0 <= at < (strip.rows.end - strip.rows.start) * spot.view.columns
   require 0 <= spot.column < spot.view.columns, 0 <= spot.row < spot.view.rows
   require spot.row * spot.view.columns + spot.column == strip.rows.start * spot.view.columns + at
@@ -157,6 +157,6 @@ internal proof fn painted_strip(
   claim if direction is :down { is_trough(pixel_of(pixel), scene.grids, spot) }
 
   mode = if direction is :up { Mode.peak } else { Mode.trough }
-  strip_finishes(pixel, scene, strip.frame, mode, strip, at)
-  finished_peak(pixel, scene, strip.frame, mode, spot)
+  strip_finishes(pixel, scene, strip.axes, mode, strip, at)
+  finished_peak(pixel, scene, strip.axes, mode, spot)
 }

@@ -2,17 +2,17 @@
 
 part of strips
 
-proof fn shows_in_rows(tile: Tile, frame: Frame, wanted: Span, columns: Span, rows: Span) {
-  require 0 <= columns.start < columns.end <= frame.x.count,
-    frame.x.ticks_between(columns.start, tile.x.start, tile.x.end) > 0
+proof fn shows_in_rows(tile: Tile, axes: Axes, wanted: Span, columns: Span, rows: Span) {
+  require 0 <= columns.start < columns.end <= axes.x.count,
+    axes.x.ticks_between(columns.start, tile.x.start, tile.x.end) > 0
   require every row: Int {
-    (rows.start <= row < rows.end) == (frame.y.ticks_between(row, tile.y.start, tile.y.end) > 0)
+    (rows.start <= row < rows.end) == (axes.y.ticks_between(row, tile.y.start, tile.y.end) > 0)
   }
 
   spec first = max(rows.start, wanted.start)
-  claim shows_in(tile, frame, wanted) == (first < min(rows.end, wanted.end))
+  claim shows_in(tile, axes, wanted) == (first < min(rows.end, wanted.end))
 
-  prove if first < rows.end { frame.y.ticks_between(first, tile.y.start, tile.y.end) > 0 }
+  prove if first < rows.end { axes.y.ticks_between(first, tile.y.start, tile.y.end) > 0 }
 }
 
 proof fn meets_row(axis: PixelAxis, row: Int, span: Span) {
@@ -27,22 +27,22 @@ proof fn meets_row(axis: PixelAxis, row: Int, span: Span) {
 }
 
 // A row's tiles are the same, whether they're picked from its strip's or from all of them.
-pub proof fn row_has_its_tiles(tiles: [Tile], frame: Frame, rows: Span, row: Span) {
+pub proof fn row_has_its_tiles(tiles: [Tile], axes: Axes, rows: Span, row: Span) {
   require rows.start <= row.start, row.end <= rows.end
-  claim tiles.filter(tile => shows_in(tile, frame, rows)).filter(tile => shows_in(tile, frame, row))
-    == tiles.filter(tile => shows_in(tile, frame, row))
+  claim tiles.filter(tile => shows_in(tile, axes, rows)).filter(tile => shows_in(tile, axes, row))
+    == tiles.filter(tile => shows_in(tile, axes, row))
 
-  if tiles.size > 0 { row_has_its_tiles(tiles[..tiles.size - 1], frame, rows, row) }
+  if tiles.size > 0 { row_has_its_tiles(tiles[..tiles.size - 1], axes, rows, row) }
 }
 
 // The patch is the part of this tile that shows in the strip.
 pub spec fn Patch.is_of(self, strip: Strip, grids: [Grid], tile: Tile) -> Bool {
   tile.grid < grids.size
     and identical(@grid, grids[tile.grid])
-    and @stride == strip.frame.x.count
+    and @stride == strip.axes.x.count
     and @top == @down.first_pixel - strip.rows.start
-    and @across.is_over(@grid.x, tile.x, strip.frame.x, Span { start: 0, end: @stride })
-    and @down.is_over(@grid.y, tile.y, strip.frame.y, strip.rows)
+    and @across.is_over(@grid.x, tile.x, strip.axes.x, Span { start: 0, end: @stride })
+    and @down.is_over(@grid.y, tile.y, strip.axes.y, strip.rows)
 }
 
 // The patch doesn't spill over either side of the picture.
@@ -70,9 +70,9 @@ pub spec fn Patch.reaches(self, at: Int, cell: Cell) -> Bool {
 // Where one of the strip's pixels is in the picture.
 pub spec fn Strip.place_of(self, at: Int) -> Place {
   Place {
-    frame: @frame,
-    column: at.floor_mod(@frame.x.count),
-    row: @rows.start + at.floor_div(@frame.x.count),
+    axes: @axes,
+    column: at.floor_mod(@axes.x.count),
+    row: @rows.start + at.floor_div(@axes.x.count),
   }
 }
 
@@ -82,18 +82,18 @@ pub proof fn patch_is_sound(patch: Patch, strip: Strip, grids: [Grid], tile: Til
   claim every reach in patch.across.reaches { reach.first <= reach.last }
   claim every reach in patch.down.reaches { reach.first <= reach.last }
 
-  reaches_have_cells(patch.across, patch.grid.x, tile.x, strip.frame.x, Span {
+  reaches_have_cells(patch.across, patch.grid.x, tile.x, strip.axes.x, Span {
     start: 0,
     end: patch.stride,
   })
 
-  reaches_have_cells(patch.down, patch.grid.y, tile.y, strip.frame.y, strip.rows)
+  reaches_have_cells(patch.down, patch.grid.y, tile.y, strip.axes.y, strip.rows)
 }
 
 // A tile's cells under a pixel are just those that the patch's two reaches have.
 pub proof fn cells_in_patch(patch: Patch, strip: Strip, grids: [Grid], tile: Tile, at: Int) {
   require patch.is_of(strip, grids, tile)
-  require 0 <= at < (strip.rows.end - strip.rows.start) * strip.frame.x.count
+  require 0 <= at < (strip.rows.end - strip.rows.start) * strip.axes.x.count
   claim every cell: Cell {
     is_under(grids, tile, cell, strip.place_of(at))
       == (cell.grid == tile.grid and patch.reaches(at, cell))
@@ -104,9 +104,9 @@ pub proof fn cells_in_patch(patch: Patch, strip: Strip, grids: [Grid], tile: Til
     patch.across,
     patch.grid.x,
     tile.x,
-    strip.frame.x,
+    strip.axes.x,
     Span { start: 0, end: patch.stride },
     place.column,
   )
-  cells_in_walk(patch.down, patch.grid.y, tile.y, strip.frame.y, strip.rows, place.row)
+  cells_in_walk(patch.down, patch.grid.y, tile.y, strip.axes.y, strip.rows, place.row)
 }

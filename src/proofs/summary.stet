@@ -7,7 +7,7 @@ spec fn spot_at(view: Viewport, at: Int) -> Spot {
   Spot { view, column: at.floor_mod(max(view.columns, 1)), row: at.floor_div(max(view.columns, 1)) }
 }
 
-spec fn is_right(record: Record, frames: [Snapshot], view: Viewport, band: Band, at: Int) -> Bool {
+spec fn is_right(record: Record, frames: [Frame], view: Viewport, band: Band, at: Int) -> Bool {
   opaque
   record.sums_up(frames, spot_at(view, at), band)
 }
@@ -16,7 +16,7 @@ spec fn is_right(record: Record, frames: [Snapshot], view: Viewport, band: Band,
 spec fn is_added_up_to(
   records: [Record],
   before: Summary,
-  frame: Snapshot,
+  frame: Frame,
   plan: Plan,
   pass: Int,
   start: Int,
@@ -31,7 +31,7 @@ spec fn is_added_up_to(
 }
 
 // If the record `was` the summary's at this position, it's now right for one more frame.
-spec fn gains(record: Record, was: Record, summary: Summary, frame: Snapshot, at: Int) -> Bool {
+spec fn gains(record: Record, was: Record, summary: Summary, frame: Frame, at: Int) -> Bool {
   0 <= at < summary.records.size
     and if identical(was, summary.records[at]) {
       is_right(record, summary.frames + [frame], summary.view, summary.band, at)
@@ -51,7 +51,7 @@ proof fn one_more_frame(
   at: Int,
 ) {
   spec (view, band) = (summary.view, summary.band)
-  spec frame = Snapshot { grids: scene.grids, time }
+  spec frame = Frame { grids: scene.grids, time }
 
   require Int.min_value() <= time <= Int.max_value()
   require strip.is_cut_from(summary.axes, scene.tiles)

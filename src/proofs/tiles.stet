@@ -27,18 +27,18 @@ spec fn Tiling.ends_at(self, y: Int) -> Bool {
 }
 
 // The only changes are that some stretches became new tiles, and others made old ones taller.
-spec fn is_grown(tiles: [Tile], before: [Tile], band: Span, stretches: [Stretch]) -> Bool {
+spec fn is_grown(tiles: [Tile], before: [Tile], rows: Span, stretches: [Stretch]) -> Bool {
   before.size <= tiles.size and every i, tile in tiles {
-    is_new = tile.y.end == band.end
+    is_new = tile.y.end == rows.end
       and any stretch in stretches { stretch.grid == tile.grid and stretch.x == tile.x }
     if i < before.size {
       was = before[i]
       tile.grid == was.grid
         and tile.x == was.x
         and tile.y.start == was.y.start
-        and (tile.y.end == was.y.end or (is_new and was.y.end == band.start))
+        and (tile.y.end == was.y.end or (is_new and was.y.end == rows.start))
     } else {
-      is_new and tile.y.start == band.start
+      is_new and tile.y.start == rows.start
     }
   }
 }

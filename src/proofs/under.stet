@@ -6,16 +6,16 @@ import ../rules { Cell, Spot, contributes, covers, is_in, overlaps, owns, shows 
 import ../span { Span }
 import ../stepping { ticks_under }
 import ../tiles { Tile, have }
-import ../viewport { Frame, PixelAxis }
+import ../viewport { Axes, PixelAxis }
 
-// One pixel of a frame.
-pub spec data Place { frame: Frame, column: Int, row: Int }
+// One pixel, by its column and row on a viewport's axes.
+pub spec data Place { axes: Axes, column: Int, row: Int }
 
 pub spec fn is_under(grids: [Grid], tile: Tile, cell: Cell, place: Place) -> Bool {
   cell.grid == tile.grid
     and tile.grid < grids.size
-    and ticks_under(grids[tile.grid].x, tile.x, place.frame.x, place.column, cell.column) > 0
-    and ticks_under(grids[tile.grid].y, tile.y, place.frame.y, place.row, cell.row) > 0
+    and ticks_under(grids[tile.grid].x, tile.x, place.axes.x, place.column, cell.column) > 0
+    and ticks_under(grids[tile.grid].y, tile.y, place.axes.y, place.row, cell.row) > 0
 }
 
 pub spec fn is_under_any(grids: [Grid], tiles: [Tile], cell: Cell, place: Place) -> Bool {
@@ -54,7 +54,7 @@ pub proof fn under_is_contributing(
   place: Place,
   spot: Spot,
 ) {
-  require are_tiles_of(grids, tiles), place.frame.is_of(spot.view)
+  require are_tiles_of(grids, tiles), place.axes.is_of(spot.view)
   require place.column == spot.column, place.row == spot.row
   require 0 <= spot.column < spot.view.columns, 0 <= spot.row < spot.view.rows
   claim is_under_any(grids, tiles, cell, place) == contributes(grids, cell, spot)
@@ -62,8 +62,8 @@ pub proof fn under_is_contributing(
   prove every tile in tiles {
     if is_under(grids, tile, cell, place) { contributes(grids, cell, spot) }
   } by {
-    x = first_unit(grids[tile.grid].x, tile.x, place.frame.x, place.column, cell.column)
-    y = first_unit(grids[tile.grid].y, tile.y, place.frame.y, place.row, cell.row)
+    x = first_unit(grids[tile.grid].x, tile.x, place.axes.x, place.column, cell.column)
+    y = first_unit(grids[tile.grid].y, tile.y, place.axes.y, place.row, cell.row)
     prove tile.holds(x, y)
   }
 
@@ -79,8 +79,8 @@ pub proof fn under_is_contributing(
     prove every tile in tiles {
       if tile.holds(x, y) { is_under(grids, tile, cell, place) }
     } by {
-      shared_unit_has_ticks(grids[tile.grid].x, tile.x, place.frame.x, place.column, cell.column, x)
-      shared_unit_has_ticks(grids[tile.grid].y, tile.y, place.frame.y, place.row, cell.row, y)
+      shared_unit_has_ticks(grids[tile.grid].x, tile.x, place.axes.x, place.column, cell.column, x)
+      shared_unit_has_ticks(grids[tile.grid].y, tile.y, place.axes.y, place.row, cell.row, y)
     }
   }
 }
