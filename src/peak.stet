@@ -26,7 +26,7 @@ pub fn paint(strip: Strip, grids: [Grid], direction: Direction, edit pixels: [F3
   proved require pixels.size <= (strip.rows.end - strip.rows.start) * strip.axes.x.count
   claim every at, pixel in pixels {
     if (old pixels)[at].is_nan() {
-      is_peak_of(direction.turn(pixel), direction, grids, strip.tiles, strip.place_of(at))
+      is_extreme_of(pixel, direction, grids, strip.tiles, strip.place_of(at))
     }
   }
 
@@ -36,7 +36,7 @@ pub fn paint(strip: Strip, grids: [Grid], direction: Direction, edit pixels: [F3
     // Each pixel is the peak of the tiles that are done.
     invariant every at, pixel in pixels {
       if (old pixels)[at].is_nan() {
-        is_peak_of(pixel, direction, grids, strip.tiles[..done], strip.place_of(at))
+        is_turned_peak(pixel, direction, grids, strip.tiles[..done], strip.place_of(at))
       }
     }
 
@@ -45,7 +45,7 @@ pub fn paint(strip: Strip, grids: [Grid], direction: Direction, edit pixels: [F3
     painter.add(patch, direction, edit pixels)
     prove every at, pixel in pixels {
       if (old pixels)[at].is_nan() {
-        is_peak_of(pixel, direction, grids, strip.tiles[..done + 1], strip.place_of(at))
+        is_turned_peak(pixel, direction, grids, strip.tiles[..done + 1], strip.place_of(at))
       }
     } by {
       one_more_tile(pixel, before[at], direction, patch, strip, grids, done, at)
@@ -57,9 +57,20 @@ pub fn paint(strip: Strip, grids: [Grid], direction: Direction, edit pixels: [F3
   if direction is :down { turn_over(edit pixels) }
 }
 
-// The pixel holds the greatest of the tiles' cells under it, once they're turned. It's still
-// uncovered if there's none.
-pub spec fn is_peak_of(
+// The pixel is the peak of the tiles' cells under it, or their trough if the direction is down.
+// It's still uncovered if there's none.
+pub spec fn is_extreme_of(
+  pixel: F32,
+  direction: Direction,
+  grids: [Grid],
+  tiles: [Tile],
+  place: Place,
+) -> Bool {
+  is_turned_peak(direction.turn(pixel), direction, grids, tiles, place)
+}
+
+// The pixel holds the greatest of those cells once they're turned, and hasn't been turned back.
+spec fn is_turned_peak(
   pixel: F32,
   direction: Direction,
   grids: [Grid],

@@ -5,7 +5,7 @@ part gauge, laws, sources, proofs/gauge, proofs/laws, proofs/scene
 import ./average
 import ./grid { CellAxis, Grid, dry_mark }
 import ./mean { Measure, column_sum, columns_sum, is_shown, mean_of, tile_sum, total, waterless }
-import ./peak { Direction }
+import ./peak { Direction, is_extreme_of }
 import ./picture { Picture, Pixel, pixel_of, uncovered_mark }
 import ./plan { Plan }
 import ./proofs/under {

@@ -4,7 +4,7 @@ part run_laws, proofs/summary
 
 import parallel
 import ./band { Band, BandError }
-import ./peak { Direction }
+import ./peak { Direction, is_extreme_of }
 import ./picture { Picture, Pixel, pixel_of, uncovered_mark }
 import ./plan { Plan }
 import ./record { Hazard, Reading, Record, more_frames, no_frames, one_frame, reads_right }
@@ -135,7 +135,7 @@ simd fn next_covered(pixels: [F32], from: Size) -> Size {
 fn paint_strip(strip: Strip, scene: Scene, direction: Direction, size: Size) -> List<F32> {
   proved require size <= (strip.rows.end - strip.rows.start) * strip.axes.x.count
   claim result.size == size and every at, pixel in result {
-    peak.is_peak_of(direction.turn(pixel), direction, scene.grids, strip.tiles, strip.place_of(at))
+    is_extreme_of(pixel, direction, scene.grids, strip.tiles, strip.place_of(at))
   }
 
   var pixels = List.filled(size, uncovered_mark)

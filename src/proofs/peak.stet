@@ -74,9 +74,9 @@ proof fn one_more_tile(
 ) {
   require 0 <= done < strip.tiles.size, patch.is_of(strip, grids, strip.tiles[done])
   require 0 <= at < (strip.rows.end - strip.rows.start) * strip.axes.x.count
-  require is_peak_of(before, direction, grids, strip.tiles[..done], strip.place_of(at))
+  require is_turned_peak(before, direction, grids, strip.tiles[..done], strip.place_of(at))
   require is_painted(pixel, before, direction, patch, at, patch.down.reaches.size)
-  claim is_peak_of(pixel, direction, grids, strip.tiles[..done + 1], strip.place_of(at))
+  claim is_turned_peak(pixel, direction, grids, strip.tiles[..done + 1], strip.place_of(at))
 
   (tile, place) = (strip.tiles[done], strip.place_of(at))
   cells_in_patch(patch, strip, grids, tile, at)

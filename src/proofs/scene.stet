@@ -2,15 +2,26 @@
 
 part of scene
 
+// The pixel is what a mode makes of the tiles' cells under it.
+spec fn is_painted_from(
+  pixel: F32,
+  mode: Mode,
+  grids: [Grid],
+  tiles: [Tile],
+  place: Place,
+) -> Bool {
+  match mode {
+    :average => identical(pixel, mean_of(grids, tiles, place))
+    :peak => is_extreme_of(pixel, :up, grids, tiles, place)
+    :trough => is_extreme_of(pixel, :down, grids, tiles, place)
+  }
+}
+
 // What the picture holds at a position in its list, once that pixel's strip has been painted.
 spec fn is_finished(pixel: F32, scene: Scene, axes: Axes, mode: Mode, at: Int) -> Bool {
   opaque
   place = Place { axes, column: at.floor_mod(axes.x.count), row: at.floor_div(axes.x.count) }
-  match mode {
-    :average => identical(pixel, mean_of(scene.grids, scene.tiles, place))
-    :peak => peak.is_peak_of(pixel, :up, scene.grids, scene.tiles, place)
-    :trough => peak.is_peak_of(Direction.down.turn(pixel), :down, scene.grids, scene.tiles, place)
-  }
+  is_painted_from(pixel, mode, scene.grids, scene.tiles, place)
 }
 
 // The pixels that have had their turn are finished, and the others are untouched.
@@ -34,18 +45,7 @@ spec fn is_painted_up_to(
 proof fn strip_finishes(pixel: F32, scene: Scene, axes: Axes, mode: Mode, strip: Strip, at: Int) {
   require strip.is_cut_from(axes, scene.tiles)
   require 0 <= at < (strip.rows.end - strip.rows.start) * axes.x.count
-  require match mode {
-    :average => identical(pixel, mean_of(scene.grids, strip.tiles, strip.place_of(at)))
-    :peak => peak.is_peak_of(pixel, :up, scene.grids, strip.tiles, strip.place_of(at))
-    :trough => peak.is_peak_of(
-      Direction.down.turn(pixel),
-      :down,
-      scene.grids,
-      strip.tiles,
-      strip.place_of(at),
-    )
-  }
-
+  require is_painted_from(pixel, mode, scene.grids, strip.tiles, strip.place_of(at))
   claim is_finished(pixel, scene, axes, mode, strip.rows.start * axes.x.count + at)
 
   place = strip.place_of(at)
@@ -118,14 +118,7 @@ proof fn finished_peak(height: F32, scene: Scene, axes: Axes, mode: Mode, spot: 
   claim if mode is :trough { is_trough(pixel_of(height), scene.grids, spot) }
 
   place = Place { axes, column: spot.column, row: spot.row }
-  prove if mode is :peak {
-    peak.is_peak_of(height, :up, scene.grids, scene.tiles, place)
-  }
-
-  prove if mode is :trough {
-    peak.is_peak_of(Direction.down.turn(height), :down, scene.grids, scene.tiles, place)
-  }
-
+  prove is_painted_from(height, mode, scene.grids, scene.tiles, place)
   prove every cell: Cell {
     is_under_any(scene.grids, scene.tiles, cell, place) == contributes(scene.grids, cell, spot)
   } by {
@@ -146,13 +139,7 @@ internal proof fn painted_strip(
   require 0 <= at < (strip.rows.end - strip.rows.start) * spot.view.columns
   require 0 <= spot.column < spot.view.columns, 0 <= spot.row < spot.view.rows
   require spot.row * spot.view.columns + spot.column == strip.rows.start * spot.view.columns + at
-  require peak.is_peak_of(
-    direction.turn(pixel),
-    direction,
-    scene.grids,
-    strip.tiles,
-    strip.place_of(at),
-  )
+  require is_extreme_of(pixel, direction, scene.grids, strip.tiles, strip.place_of(at))
   claim if direction is :up { is_peak(pixel_of(pixel), scene.grids, spot) }
   claim if direction is :down { is_trough(pixel_of(pixel), scene.grids, spot) }
 

@@ -58,14 +58,8 @@ proof fn one_more_frame(
   require 0 <= start, start == strip.rows.start * view.columns
   require 0 <= at < (strip.rows.end - strip.rows.start) * view.columns,
     start + at < summary.records.size
-  require peak.is_peak_of(peak_pixel, :up, scene.grids, strip.tiles, strip.place_of(at))
-  require peak.is_peak_of(
-    Direction.down.turn(trough_pixel),
-    :down,
-    scene.grids,
-    strip.tiles,
-    strip.place_of(at),
-  )
+  require is_extreme_of(peak_pixel, :up, scene.grids, strip.tiles, strip.place_of(at))
+  require is_extreme_of(trough_pixel, :down, scene.grids, strip.tiles, strip.place_of(at))
 
   claim gains(
     record.merged(Record.of(peak_pixel, trough_pixel, time, band)),
