@@ -4,6 +4,7 @@ part run_laws, proofs/summary
 
 import parallel
 import ./band { Band, BandError }
+import ./grid { Grid }
 import ./peak { Direction, is_extreme_of }
 import ./picture { Picture, Pixel, pixel_of, uncovered_mark }
 import ./plan { Plan }
@@ -61,7 +62,8 @@ pub fn Summary.add(edit self, scene: Scene, time: Int) {
       invariant is_added_up_to(@records, before, frame, plan, pass, start)
 
       strip = plan.strip_at(pass, start) else return
-      add_strip(edit records, strip, scene, time, @band, before)
+      add_strip(edit records, strip, scene.grids, time, @band)
+      proof one_more_frame(records, before, scene, time, strip)
     })
   }
 
@@ -69,54 +71,49 @@ pub fn Summary.add(edit self, scene: Scene, time: Int) {
 }
 
 // Each strip is merged while its pixels are still in the cache, and no whole picture is made.
-fn add_strip(
-  edit records: [Record],
-  strip: Strip,
-  scene: Scene,
-  time: Int,
-  band: Band,
-  before: ProofOnly<Summary>,
-) {
-  spec frame = Frame { grids: scene.grids, time }
-  spec start = strip.rows.start * strip.axes.x.count
-  proved require strip.is_cut_from(before.axes, scene.tiles) and identical(band, before.band)
-  proved require 0 <= start
-    and start + records.size == strip.rows.end * strip.axes.x.count <= before.records.size
-  claim every at, record in records { gains(record, (old records)[at], before, frame, start + at) }
+fn add_strip(edit records: [Record], strip: Strip, grids: [Grid], time: Int, band: Band) {
+  proved require records.size <= (strip.rows.end - strip.rows.start) * strip.axes.x.count
+  claim are_merged(records, old records, strip, grids, time, band)
 
-  // An uncovered pixel changes nothing, and a small frame leaves most of a large map uncovered.
-  if strip.tiles.is_empty() {
-    prove every at, record in records { gains(record, record, before, frame, start + at) } by {
-      one_more_frame(record, uncovered_mark, uncovered_mark, before, scene, time, strip, start, at)
-    }
+  // A small frame has nothing in most of a large map's strips.
+  if strip.tiles.is_empty() { return }
 
-    return
+  peaks = paint_strip(strip, grids, :up, records.size)
+  troughs = paint_strip(strip, grids, :down, records.size)
+  merge_pixels(edit records, peaks, troughs, time, band)
+}
+
+fn paint_strip(strip: Strip, grids: [Grid], direction: Direction, size: Size) -> List<F32> {
+  proved require size <= (strip.rows.end - strip.rows.start) * strip.axes.x.count
+  claim result.size == size and every at, pixel in result {
+    is_extreme_of(pixel, direction, grids, strip.tiles, strip.place_of(at))
   }
 
-  peaks = paint_strip(strip, scene, :up, records.size)
-  troughs = paint_strip(strip, scene, :down, records.size)
+  var pixels = List.filled(size, uncovered_mark)
+  peak.paint(strip, grids, direction, edit pixels)
+  pixels
+}
+
+// An uncovered pixel would change nothing, so this jumps over them.
+fn merge_pixels(edit records: [Record], peaks: [F32], troughs: [F32], time: Int, band: Band) {
+  require peaks.size == records.size, troughs.size == records.size
+  claim every i, record in records {
+    identical(record, (old records)[i].merged(Record.of(peaks[i], troughs[i], time, band)))
+  }
+
   var at: Size = 0
   while at < records.size {
     invariant every i in at..records.size { identical(records[i], (old records)[i]) }
-
-    // The earlier records have the new frame, whether they were merged or skipped.
     invariant every i in 0..at {
-      gains(records[i], (old records)[i], before, frame, start + i)
+      identical(records[i], (old records)[i].merged(Record.of(peaks[i], troughs[i], time, band)))
     }
 
     if peaks[at].is_nan() {
-      next = next_covered(peaks, at)
-      prove every i in at..next { gains(records[i], records[i], before, frame, start + i) } by {
-        one_more_frame(records[i], peaks[i], troughs[i], before, scene, time, strip, start, i)
-      }
-
-      at = next
-      continue
+      at = next_covered(peaks, at)
+    } else {
+      records[at].merge(Record.of(peaks[at], troughs[at], time, band))
+      at += 1
     }
-
-    proof one_more_frame(records[at], peaks[at], troughs[at], before, scene, time, strip, start, at)
-    records[at].merge(Record.of(peaks[at], troughs[at], time, band))
-    at += 1
   }
 }
 
@@ -130,17 +127,6 @@ simd fn next_covered(pixels: [F32], from: Size) -> Size {
   }
 
   pixels.size
-}
-
-fn paint_strip(strip: Strip, scene: Scene, direction: Direction, size: Size) -> List<F32> {
-  proved require size <= (strip.rows.end - strip.rows.start) * strip.axes.x.count
-  claim result.size == size and every at, pixel in result {
-    is_extreme_of(pixel, direction, scene.grids, strip.tiles, strip.place_of(at))
-  }
-
-  var pixels = List.filled(size, uncovered_mark)
-  peak.paint(strip, scene.grids, direction, edit pixels)
-  pixels
 }
 
 pub type CombineError = different_viewports | different_bands

@@ -30,51 +30,115 @@ spec fn is_added_up_to(
   }
 }
 
-// If the record `was` the summary's at this position, it's now right for one more frame.
-spec fn gains(record: Record, was: Record, summary: Summary, frame: Frame, at: Int) -> Bool {
-  0 <= at < summary.records.size
-    and if identical(was, summary.records[at]) {
-      is_right(record, summary.frames + [frame], summary.view, summary.band, at)
+// The records are what they were, with the strip's peaks and troughs merged in. A strip with no
+// tiles has none to merge.
+spec fn are_merged(
+  records: [Record],
+  was: [Record],
+  strip: Strip,
+  grids: [Grid],
+  time: Int,
+  band: Band,
+) -> Bool {
+  require Int.min_value() <= time <= Int.max_value()
+
+  records.size == was.size and every at, record in records {
+    if strip.tiles.is_empty() {
+      identical(record, was[at])
+    } else {
+      any top: F32 {
+        any bottom: F32 {
+          are_extremes(top, bottom, strip, grids, at)
+            and identical(record, was[at].merged(Record.of(top, bottom, time, band)))
+        }
+      }
     }
+  }
 }
 
-// `start` is where the strip begins in the summary, and `at` is the pixel's position in the strip.
+// These are the peak and the trough of one of the strip's pixels.
+spec fn are_extremes(top: F32, bottom: F32, strip: Strip, grids: [Grid], at: Int) -> Bool {
+  is_extreme_of(top, :up, grids, strip.tiles, strip.place_of(at))
+    and is_extreme_of(bottom, :down, grids, strip.tiles, strip.place_of(at))
+}
+
+// Once a strip is merged into the summary's records for it, they're right for one more frame.
 proof fn one_more_frame(
-  record: Record,
-  peak_pixel: F32,
-  trough_pixel: F32,
+  records: [Record],
   summary: Summary,
   scene: Scene,
   time: Int,
   strip: Strip,
-  start: Int,
+) {
+  spec (view, band) = (summary.view, summary.band)
+  spec frames = summary.frames + [Frame { grids: scene.grids, time }]
+  spec start = strip.rows.start * view.columns
+
+  require Int.min_value() <= time <= Int.max_value()
+  require strip.is_cut_from(summary.axes, scene.tiles)
+  require 0 <= start, start + records.size == strip.rows.end * view.columns <= summary.records.size
+
+  spec was = summary.records[start..start + records.size]
+
+  require are_merged(records, was, strip, scene.grids, time, band)
+
+  claim every at, record in records { is_right(record, frames, view, band, start + at) } by {
+    if strip.tiles.is_empty() {
+      one_more_pixel(uncovered_mark, uncovered_mark, summary, scene, time, strip, at)
+    }
+
+    prove every top: F32 {
+      every bottom: F32 {
+        if are_extremes(top, bottom, strip, scene.grids, at) {
+          is_right(
+            was[at].merged(Record.of(top, bottom, time, band)),
+            frames,
+            view,
+            band,
+            start + at,
+          )
+        }
+      }
+    } by {
+      one_more_pixel(top, bottom, summary, scene, time, strip, at)
+    }
+  }
+}
+
+// `at` is the pixel's position in the strip.
+proof fn one_more_pixel(
+  top: F32,
+  bottom: F32,
+  summary: Summary,
+  scene: Scene,
+  time: Int,
+  strip: Strip,
   at: Int,
 ) {
   spec (view, band) = (summary.view, summary.band)
   spec frame = Frame { grids: scene.grids, time }
+  spec position = strip.rows.start * view.columns + at
 
   require Int.min_value() <= time <= Int.max_value()
   require strip.is_cut_from(summary.axes, scene.tiles)
-  require 0 <= start, start == strip.rows.start * view.columns
-  require 0 <= at < (strip.rows.end - strip.rows.start) * view.columns,
-    start + at < summary.records.size
-  require is_extreme_of(peak_pixel, :up, scene.grids, strip.tiles, strip.place_of(at))
-  require is_extreme_of(trough_pixel, :down, scene.grids, strip.tiles, strip.place_of(at))
+  require 0 <= at < (strip.rows.end - strip.rows.start) * view.columns
+  require 0 <= position < summary.records.size
+  require are_extremes(top, bottom, strip, scene.grids, at)
 
-  claim gains(
-    record.merged(Record.of(peak_pixel, trough_pixel, time, band)),
-    record,
-    summary,
-    frame,
-    start + at,
+  spec latest = Record.of(top, bottom, time, band)
+  claim is_right(
+    summary.records[position].merged(latest),
+    summary.frames + [frame],
+    view,
+    band,
+    position,
   )
 
-  spot = spot_at(view, start + at)
-  painted_strip(peak_pixel, :up, scene, strip, at, spot)
-  painted_strip(trough_pixel, :down, scene, strip, at, spot)
-  one_frame(peak_pixel, trough_pixel, frame, spot, band)
-  latest = Record.of(peak_pixel, trough_pixel, time, band)
-  more_frames(summary.records[start + at], summary.frames, latest, [frame], spot, band)
+  spot = spot_at(view, position)
+  painted_strip(top, :up, scene, strip, at, spot)
+  painted_strip(bottom, :down, scene, strip, at, spot)
+  one_frame(top, bottom, frame, spot, band)
+  more_frames(summary.records[position], summary.frames, latest, [frame], spot, band)
 }
 
 proof fn sees_as_much(summary: Summary, other: Summary, spot: Spot) {
