@@ -2,15 +2,81 @@
 
 part of scene
 
-// Both are heights of cells that are blended.
-spec fn are_blended(lowest: F32, highest: F32, grids: [Grid], x: Int, y: Int) -> Bool {
-  lowest <= highest and has_height(grids, lowest, x, y) and has_height(grids, highest, x, y)
+spec fn CellPair.is_within(self, cells: Int) -> Bool { 0 <= @own < cells and 0 <= @next < cells }
+
+// A point that's `offset` from its grid's edge is in the own cell, and near both.
+spec fn CellPair.is_around(self, cell_size: Int, cells: Int, offset: Int) -> Bool {
+  @own * cell_size <= offset < (@own + 1) * cell_size
+    and is_near(cell_size, cells, @own, offset)
+    and is_near(cell_size, cells, @next, offset)
 }
 
-spec fn has_height(grids: [Grid], height: F32, x: Int, y: Int) -> Bool {
-  any cell: Cell {
-    is_blended(grids, cell, x, y) and water_in(grids, cell) == some(height)
+spec fn Corners.has(self, height: F32) -> Bool {
+  identical(@own, height)
+    or identical(@across, some(height))
+    or identical(@down, some(height))
+    or identical(@opposite, some(height))
+}
+
+// If there's a height, it's the cell's, and the cell isn't hidden.
+spec fn is_visible_or_none(water: F32?, grids: [Grid], cell: Cell) -> Bool {
+  water is none or (identical(water, water_in(grids, cell)) and not is_hidden(grids, cell))
+}
+
+// Each height is from its own corner, and the opposite one comes only with one of the sides.
+spec fn are_chosen(
+  chosen: Corners?,
+  grids: [Grid],
+  grid: Size,
+  columns: CellPair,
+  rows: CellPair,
+) -> Bool {
+  own = Cell { grid, column: columns.own, row: rows.own }
+  heights = chosen else return water_in(grids, own) is none
+  identical(water_in(grids, own), some(heights.own))
+    and is_visible_or_none(heights.across, grids, Cell { ..own, column: columns.next })
+    and is_visible_or_none(heights.down, grids, Cell { ..own, row: rows.next })
+    and is_visible_or_none(heights.opposite, grids, Cell {
+      grid,
+      column: columns.next,
+      row: rows.next,
+    })
+    and (heights.opposite is none or heights.across is not none or heights.down is not none)
+}
+
+proof fn chosen_are_blended(
+  heights: Corners,
+  grids: [Grid],
+  grid: Size,
+  columns: CellPair,
+  rows: CellPair,
+  x: Int,
+  y: Int,
+) {
+  require Int.min_value() <= min(x, y), max(x, y) <= Int.max_value()
+  require owns(grids, grid, x, y), are_chosen(heights, grids, grid, columns, rows)
+
+  spec layout = grids[grid].layout
+
+  require columns.is_around(layout.cell_width, layout.columns, x - layout.x)
+  require rows.is_around(layout.cell_height, layout.rows, y - layout.y)
+
+  claim every height: F32 {
+    if heights.has(height) {
+      any cell: Cell {
+        is_blended(grids, cell, x, y) and water_in(grids, cell) == some(height)
+      }
+    }
   }
+
+  own = Cell { grid, column: columns.own, row: rows.own }
+  prove is_own_cell(grids, own, x, y)
+  prove not is_hidden(grids, own)
+  prove is_blended(grids, own, x, y)
+  prove heights.across is none or is_blended(grids, Cell { ..own, column: columns.next }, x, y)
+  prove heights.down is none or is_blended(grids, Cell { ..own, row: rows.next }, x, y)
+  prove heights.opposite is none
+    or is_blended(grids, Cell { grid, column: columns.next, row: rows.next }, x, y)
 }
 
 // The point's own cell comes first, and from then on the sums' quotient isn't NaN.
