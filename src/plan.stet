@@ -11,15 +11,15 @@ import ./strips { Strip, row_has_its_tiles, rows_per_strip }
 import ./tiles { Tile }
 import ./viewport { Axes }
 
+type Pass = whole_strips | single_rows
+
 pub type Plan {
   pub readonly axes: Axes,
-  pub readonly passes: Int,
   strips: List<Strip>,
-  are_crowded: List<Bool>,
+  passes: List<Pass>,  // The pass that has each strip.
   pub readonly tiles: ProofOnly<List<Tile>>,
 }
-  claim strips.are_cut(@strips, @axes, @tiles) and @are_crowded.size == @strips.size
-  claim @passes == if @are_crowded.has(true) { 2 } else { 1 }
+  claim strips.are_cut(@strips, @axes, @tiles) and @passes.size == @strips.size
 
 pub fn Plan.new(axes: Axes, grids: [Grid], tiles: [Tile]) -> Plan {
   claim result.axes == axes and result.tiles == tiles
@@ -27,20 +27,44 @@ pub fn Plan.new(axes: Axes, grids: [Grid], tiles: [Tile]) -> Plan {
   all_strips = strips.cut(axes, tiles)
   costs = parallel.map(all_strips, strip => cost_of(strip, grids))
   all_work = costs.sum(cost => cost.work)
-  are_crowded = costs.map(cost => cost.is_crowded(all_work))
-  passes = if are_crowded.has(true) { 2 } else { 1 }
-  Plan { axes, passes, strips: all_strips, are_crowded, tiles: proof_only(tiles) }
+  passes =
+    costs.map(cost => if cost.is_crowded(all_work) { Pass.single_rows } else { Pass.whole_strips })
+  Plan { axes, strips: all_strips, passes, tiles: proof_only(tiles) }
+}
+
+// Takes an item for each pixel, row by row, and calls `work(turn, strip, edit its_items)` on all
+// cores. Each pixel is in exactly one call. `turn` says how far the work has got, which the
+// caller's invariant can pass to `has_done`.
+pub inline fn Plan.each_strip<T: Any>(self, edit items: [T], work: pure fn(Int, Strip, edit [T])) {
+  proved require items.size == @axes.x.count * @axes.y.count
+
+  @run(:whole_strips, edit items, work)
+  if @passes.has(:single_rows) { @run(:single_rows, edit items, work) }
+}
+
+inline fn Plan.run<T: Any>(self, pass: Pass, edit items: [T], work: pure fn(Int, Strip, edit [T])) {
+  proved require items.size == @axes.x.count * @axes.y.count
+
+  // A short last strip takes the first pass's count past the last pixel, but never twice as far.
+  first_turn = if pass is :whole_strips { 0 } else { 2 * items.size }
+  items.parallel_chunks(@step(pass), (start, edit chunk) => {
+    strip = @strip_at(pass, start) else return
+    work(first_turn + start, strip, edit chunk)
+  })
 }
 
 // Returns how many pixels a core takes at a time in a pass.
-pub fn Plan.step(self, pass: Int) -> Int {
-  (if pass == 0 { min(rows_per_strip, @axes.y.count) } else { 1 }) * @axes.x.count
+fn Plan.step(self, pass: Pass) -> Int {
+  match pass {
+    :whole_strips => min(rows_per_strip, @axes.y.count) * @axes.x.count
+    :single_rows => @axes.x.count
+  }
 }
 
 // Returns the strip that begins at a position among the pixels, or none if it's the other pass's.
-pub fn Plan.strip_at(self, pass: Int, start: Int) -> Strip? {
+fn Plan.strip_at(self, pass: Pass, start: Int) -> Strip? {
   spec end = min(start + @step(pass), @axes.x.count * @axes.y.count)
-  proved require 0 <= pass <= 1 and 0 <= start < end and start % @step(pass) == 0
+  proved require 0 <= start < end and start % @step(pass) == 0
   claim every at in start..end { (@pass_of(at) == pass) == (result is not none) }
   claim if result is some(strip) {
     strip.is_cut_from(@axes, @tiles)
@@ -50,23 +74,25 @@ pub fn Plan.strip_at(self, pass: Int, start: Int) -> Strip? {
 
   row = start / @axes.x.count
   number = row / rows_per_strip
-  if @are_crowded[number] != (pass == 1) { return none }
-  if pass == 0 { return @strips[number] }
+  if @passes[number] != pass { return none }
+  if pass is :whole_strips { return @strips[number] }
 
   proof row_has_its_tiles(@tiles, @axes, @strips[number].rows, Span { start: row, end: row + 1 })
   @strips[number].row(row)
 }
 
 // The one pass that has the pixel at this position.
-pub spec fn Plan.pass_of(self, at: Int) -> Int {
-  claim 0 <= result < @passes
-
-  if @are_crowded.get(at / @axes.x.count / rows_per_strip) == true { 1 } else { 0 }
+spec fn Plan.pass_of(self, at: Int) -> Pass {
+  @passes.get(at / @axes.x.count / rows_per_strip) else :whole_strips
 }
 
-// The pixel at this position has had its turn, by the time that a pass gets to `start`.
-pub spec fn Plan.has_done(self, at: Int, pass: Int, start: Int) -> Bool {
-  @pass_of(at) < pass or (@pass_of(at) == pass and at < start)
+// The pixel at this position comes before a turn. Turns count through all of the pixels' positions
+// in the first pass, and then through them again in the second.
+pub spec fn Plan.has_done(self, at: Int, turn: Int) -> Bool {
+  match @pass_of(at) {
+    :whole_strips => at < turn
+    :single_rows => 2 * @axes.x.count * @axes.y.count + at < turn
+  }
 }
 
 // Rough times, in units of the time to read one cell. They only decide how the work is shared, and
@@ -79,9 +105,18 @@ const row_time = 10_000.0  // To start on a row that's handed out by itself.
 // rows would take `extra` time if each found its own way across the tiles.
 data Cost { work: F64, one_row: F64, extra: F64 }
 
-// The more of the picture's work that a strip has, the longer the other cores would wait for it. So
-// the strips of an evenly filled picture stay whole, unless splitting them costs next to nothing.
-fn Cost.is_crowded(self, all_work: F64) -> Bool { (@work - @one_row) * @work > @extra * all_work }
+// A strip is crowded if splitting it is likely to save more time than the `extra` that it costs.
+fn Cost.is_crowded(self, all_work: F64) -> Bool {
+  if @work == 0.0 { return false }
+
+  // With a core for each row, the strip would take as long as its slowest one.
+  most_saved = @work - @one_row
+
+  // That's only a gain while the other cores have nothing else to do. They get all of it if this
+  // strip has all of the picture's work, and next to none if it's one of many alike.
+  share_of_work = @work / all_work
+  most_saved * share_of_work > @extra
+}
 
 fn cost_of(strip: Strip, grids: [Grid]) -> Cost {
   Axes { x, y } = strip.axes

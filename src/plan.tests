@@ -17,13 +17,23 @@ fn square(y: Int, cell_size: Int, cells: Int) -> Grid {
 
 fn rows_from(first: Int, count: Size) -> List<Int> { List.filled_by(count, i => first + i) }
 
-// Returns the rows that go out one by one, in a view of 64 by 480 pixels that are `size` units
-// each.
+// Returns the rows that go out one by one. Each pixel has to go out just once.
+fn single_rows_of(scene: Scene, view: Viewport) -> List<Int> {
+  plan = Plan.new(Axes.new(view), scene.grids, scene.tiles)
+  var visits = List.filled(view.columns * view.rows, List<Span>())
+  plan.each_strip(edit visits, (_, strip, edit pixels) => {
+    for edit pixel in pixels { pixel.push(strip.rows) }
+  })
+
+  for at, rows in visits { expect rows.size == 1 and rows[0].has(at / view.columns) }
+  rows_from(0, view.rows).filter(row => visits[row * view.columns][0].size() == 1)
+}
+
+// The same, in a view of 64 by 480 pixels that are `size` units each.
 fn single_rows(take grids: List<Grid>, size: Int) -> List<Int> {
   scene = Scene.new(grids)
   view = Viewport { x: 0, y: 0, width: 64 * size, height: 480 * size, columns: 64, rows: 480 }
-  plan = Plan.new(Axes.new(view), scene.grids, scene.tiles)
-  rows_from(0, 480).filter(row => plan.passes == 2 and plan.strip_at(1, row * 64) is not none)
+  single_rows_of(scene, view)
 }
 
 test "the rows of the strip that has a fine harbor go out one by one, wherever it is" {
@@ -48,6 +58,5 @@ test "a short last strip can go out row by row" {
   cells = layout.columns * layout.rows
   scene = Scene.new([Grid.new(layout, List.filled(cells, F32(1.0)), List.filled(cells, false))])
   view = Viewport { x: 0, y: 0, width: 1500, height: 10_000, columns: 3, rows: 20 }
-  plan = Plan.new(Axes.new(view), scene.grids, scene.tiles)
-  expect rows_from(0, 20).filter(row => plan.strip_at(1, row * 3) is not none) == rows_from(16, 4)
+  expect single_rows_of(scene, view) == rows_from(16, 4)
 }

@@ -104,24 +104,21 @@ pub fn Scene.paint(self, view: Viewport, mode: Mode) -> Picture fails ViewportEr
   plan = Plan.new(axes, @grids, @tiles)
   var heights = List.filled(view.columns * view.rows, uncovered_mark)
 
-  for pass in 0..plan.passes {
-    invariant is_painted_up_to(heights, self, plan, mode, pass, 0)
+  plan.each_strip(edit heights, (turn, strip, edit pixels) => {
+    invariant is_painted_up_to(heights, self, plan, mode, turn)
 
-    heights.parallel_chunks(plan.step(pass), (start, edit pixels) => {
-      invariant is_painted_up_to(heights, self, plan, mode, pass, start)
+    match mode {
+      :average => average.paint(strip, @grids, edit pixels)
+      :peak => peak.paint(strip, @grids, :up, edit pixels)
+      :trough => peak.paint(strip, @grids, :down, edit pixels)
+    }
 
-      strip = plan.strip_at(pass, start) else return
-      match mode {
-        :average => average.paint(strip, @grids, edit pixels)
-        :peak => peak.paint(strip, @grids, :up, edit pixels)
-        :trough => peak.paint(strip, @grids, :down, edit pixels)
-      }
-
-      prove every at, pixel in pixels { is_finished(pixel, self, axes, mode, start + at) } by {
-        strip_finishes(pixel, self, axes, mode, strip, at)
-      }
-    })
-  }
+    prove every at, pixel in pixels {
+      is_finished(pixel, self, axes, mode, strip.rows.start * axes.x.count + at)
+    } by {
+      strip_finishes(pixel, self, axes, mode, strip, at)
+    }
+  })
 
   proof finished_picture(heights, self, axes, view, mode)
   Picture.new(view.columns, view.rows, heights)

@@ -55,17 +55,12 @@ pub fn Summary.add(edit self, scene: Scene, time: Int) {
   before: ProofOnly<Summary> = proof_only(self)
   plan = Plan.new(@axes, scene.grids, scene.tiles)
 
-  for pass in 0..plan.passes {
-    invariant is_added_up_to(@records, before, frame, plan, pass, 0)
+  plan.each_strip(edit @records, (turn, strip, edit records) => {
+    invariant is_added_up_to(@records, before, frame, plan, turn)
 
-    @records.parallel_chunks(plan.step(pass), (start, edit records) => {
-      invariant is_added_up_to(@records, before, frame, plan, pass, start)
-
-      strip = plan.strip_at(pass, start) else return
-      add_strip(edit records, strip, scene.grids, time, @band)
-      proof one_more_frame(records, before, scene, time, strip)
-    })
-  }
+    add_strip(edit records, strip, scene.grids, time, @band)
+    proof one_more_frame(records, before, scene, time, strip)
+  })
 
   @frames = proof_only(@frames + [frame])
 }

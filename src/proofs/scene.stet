@@ -25,16 +25,9 @@ spec fn is_finished(pixel: F32, scene: Scene, axes: Axes, mode: Mode, at: Int) -
 }
 
 // The pixels that have had their turn are finished, and the others are untouched.
-spec fn is_painted_up_to(
-  heights: [F32],
-  scene: Scene,
-  plan: Plan,
-  mode: Mode,
-  pass: Int,
-  start: Int,
-) -> Bool {
+spec fn is_painted_up_to(heights: [F32], scene: Scene, plan: Plan, mode: Mode, turn: Int) -> Bool {
   every at, height in heights {
-    if plan.has_done(at, pass, start) {
+    if plan.has_done(at, turn) {
       is_finished(height, scene, plan.axes, mode, at)
     } else {
       identical(height, uncovered_mark)

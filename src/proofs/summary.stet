@@ -18,11 +18,10 @@ spec fn is_added_up_to(
   before: Summary,
   frame: Frame,
   plan: Plan,
-  pass: Int,
-  start: Int,
+  turn: Int,
 ) -> Bool {
   records.size == before.records.size and every at, record in records {
-    if plan.has_done(at, pass, start) {
+    if plan.has_done(at, turn) {
       is_right(record, before.frames + [frame], before.view, before.band, at)
     } else {
       identical(record, before.records[at])
