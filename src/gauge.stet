@@ -90,7 +90,13 @@ fn visible_water(scene: Scene, near: Tile, column: Int, row: Int) -> F32? {
 // Returns whether a tile's grid owns any of a rectangle. That tile is tried first, since it usually
 // has some of a nearby one, and then the others needn't be searched.
 fn owns_any_of(tiles: [Tile], near: Tile, x: Span, y: Span) -> Bool {
-  near.meets(x, y) or tiles.any(tile => tile.grid == near.grid and tile.meets(x, y))
+  near.meets(x, y) or has_tile_in(tiles, near.grid, x, y)
+}
+
+fn has_tile_in(tiles: [Tile], grid: Size, x: Span, y: Span) -> Bool {
+  // With a copy of this loop for each neighbor, readings among thousands of grids were slower.
+  hint.no_inline()
+  tiles.any(tile => tile.grid == grid and tile.meets(x, y))
 }
 
 // Returns the mean of the heights that are there, given the weights of the next column and row.
