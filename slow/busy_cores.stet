@@ -4,7 +4,8 @@
 import cores
 import random
 import wavegrids { Grid, Scene, Viewport }
-import /tests/timing { level_grid, time_to_add, time_to_paint, whole_ocean }
+import /tests/scenes { level_grid }
+import /tests/timing { time_to_add, time_to_paint, whole_ocean }
 
 data Trial { name: Text, scene: Scene, view: Viewport }
 

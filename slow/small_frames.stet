@@ -4,7 +4,8 @@
 
 import random
 import wavegrids { Grid, Scene }
-import /tests/timing { adds_quickly, level_grid }
+import /tests/scenes { level_grid }
+import /tests/timing { adds_quickly }
 
 // It covers a thousandth to a hundredth of the map, and can be as wide as it or as tall.
 fn any_grid(edit rng: random.Rng) -> Grid {

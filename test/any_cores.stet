@@ -3,36 +3,17 @@
 
 import cores
 import random
-import wavegrids { Band, Grid, Hazard, Layout, Mode, Picture, Scene, Summary, Viewport }
+import wavegrids { Band, Hazard, Mode, Picture, Scene, Summary, Viewport }
 import /tests/model { RawGrid, Sighting }
-import /tests/timing { level_grid, whole_ocean }
+import /tests/scenes { level_grid, rough_grid, scene_of }
+import /tests/timing { whole_ocean }
 
 const calm = Band { low: -9.9, high: 9.9 }
-
-fn any_grid(edit rng: random.Rng, x: Int, y: Int, cell_size: Int, cells: Int) -> RawGrid {
-  layout = Layout {
-    x,
-    y,
-    cell_width: cell_size,
-    cell_height: cell_size,
-    columns: cells,
-    rows: cells,
-  }
-
-  dry_quarters = rng.below(5)
-  var heights = List<F32>(), dry = List<Bool>()
-  for _ in 0..cells * cells {
-    heights.push(F32(rng.float() * 20.0 - 10.0))
-    dry.push(rng.below(4) < dry_quarters)
-  }
-
-  RawGrid { layout, heights, dry }
-}
 
 data Answers { pictures: List<Picture>, hazards: List<Hazard> }
 
 fn answers_for(grids: [RawGrid], view: Viewport) -> Answers {
-  scene = Scene.new(grids.map(raw => Grid.new(raw.layout, raw.heights, raw.dry)))
+  scene = scene_of(grids)
   var summary = Summary.new(view, calm)
   summary.add(scene, 7)
   Answers {
@@ -85,10 +66,12 @@ fn main() {
       rows,
     }
 
-    var grids: List<RawGrid> = [any_grid(edit rng, -50, -50, 70, 40)]
+    var dry_quarters = rng.below(5)
+    var grids: List<RawGrid> = [rough_grid(edit rng, -50, -50, 70, 40, dry_quarters)]
     for _ in 0..1 + rng.below(2) {
       (x, y) = (rng.below(2500), rng.below(view.height) - 200)
-      grids.push(any_grid(edit rng, x, y, 1, 800))
+      dry_quarters = rng.below(5)
+      grids.push(rough_grid(edit rng, x, y, 1, 800, dry_quarters))
     }
 
     answers = answers_for(grids, view)

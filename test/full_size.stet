@@ -3,35 +3,17 @@
 // model. It times and checks gauge readings too.
 
 import random
-import wavegrids { Band, Grid, Layout, Mode, Picture, Pixel, Scene, Source, Summary, Viewport }
+import wavegrids { Band, Mode, Picture, Pixel, Scene, Source, Summary, Viewport }
 import /tests/model { Cell, RawGrid, Sighting }
+import /tests/scenes { grids_of, rough_grid }
 
 const calm = Band { low: -9.0, high: 9.0 }
-
-fn square_grid(edit rng: random.Rng, x: Int, y: Int, cell_size: Int, cells: Int) -> RawGrid {
-  var heights = List<F32>(), dry = List<Bool>()
-  for _ in 0..cells * cells {
-    heights.push(F32(rng.float() * 20.0 - 10.0))
-    dry.push(rng.below(4) == 0)
-  }
-
-  layout = Layout {
-    x,
-    y,
-    cell_width: cell_size,
-    cell_height: cell_size,
-    columns: cells,
-    rows: cells,
-  }
-
-  RawGrid { layout, heights, dry }
-}
 
 // Five grids of 4,096 by 4,096 cells, each five times as fine as the last.
 fn nested_grids(edit rng: random.Rng) -> List<RawGrid> {
   var grids = List<RawGrid>()
   for cell_size in [625, 125, 25, 5, 1] {
-    grids.push(square_grid(edit rng, -2048 * cell_size, -2048 * cell_size, cell_size, 4096))
+    grids.push(rough_grid(edit rng, -2048 * cell_size, -2048 * cell_size, cell_size, 4096))
   }
 
   grids
@@ -39,10 +21,10 @@ fn nested_grids(edit rng: random.Rng) -> List<RawGrid> {
 
 // An ocean with 10,000 small grids scattered over it, whose edges don't line up.
 fn scattered_grids(edit rng: random.Rng) -> List<RawGrid> {
-  var grids: List<RawGrid> = [square_grid(edit rng, -16_000, -16_000, 16, 2000)]
+  var grids: List<RawGrid> = [rough_grid(edit rng, -16_000, -16_000, 16, 2000)]
   for _ in 0..10_000 {
     (x, y) = (rng.below(32_000) - 16_000, rng.below(32_000) - 16_000)
-    grids.push(square_grid(edit rng, x, y, 1 << rng.below(3), 60))
+    grids.push(rough_grid(edit rng, x, y, 1 << rng.below(3), 60))
   }
 
   grids
@@ -172,7 +154,7 @@ fn try_readings(edit rng: random.Rng, grids: [RawGrid], scene: Scene) {
 }
 
 fn try_scene(edit rng: random.Rng, name: Str, raw_grids: [RawGrid], views: [(Str, Viewport)]) {
-  grids = raw_grids.map(raw => Grid.new(raw.layout, raw.heights, raw.dry))
+  grids = grids_of(raw_grids)
   start = Clock.monotonic()
   scene = Scene.new(grids)
   Console.print("{name}: divided in {(Clock.monotonic() - start).ms()} ms")

@@ -2,7 +2,8 @@
 // peaks.
 
 import wavegrids { Hazard, Reading, Scene, Summary, Wave }
-import /tests/timing { adds_quickly, calm, large_map, level_grid }
+import /tests/scenes { level_grid }
+import /tests/timing { adds_quickly, calm, large_map }
 
 fn check_harbor(scene: Scene) {
   var summary = Summary.new(large_map, calm)

@@ -1,21 +1,18 @@
 import random
-import wavegrids { Pixel, Scene, Viewport }
+import wavegrids { Scene, Viewport }
 import ./checks { expect_mean }
 import ./model
-import ./samples { any_grids, any_view, harbor, pixels_of, row_of, scene_of }
-
-fn averages(scene: Scene, width: Int, columns: Int) -> List<Pixel> {
-  pixels_of(scene.paint(Viewport { x: 0, y: 0, width, height: 1, columns, rows: 1 }, :average))
-}
+import ./samples { any_grids, any_view, harbor, painted_row, row_of }
+import ./scenes { scene_of }
 
 test "dry cells and bare ground don't pull an average toward zero" {
   scene = Scene.new([row_of(0, 1, [4.0, none, none, 2.0])])
-  expect averages(scene, 8, 1) == [:water(3.0)]
-  expect averages(scene, 5, 5) == [:water(4.0), :dry, :dry, :water(2.0), :uncovered]
+  expect painted_row(scene, :average, 8, 1) == [:water(3.0)]
+  expect painted_row(scene, :average, 5, 5) == [:water(4.0), :dry, :dry, :water(2.0), :uncovered]
 }
 
 test "water at height zero does count" {
-  expect averages(Scene.new([row_of(0, 1, [4.0, 0.0])]), 2, 1) == [:water(2.0)]
+  expect painted_row(Scene.new([row_of(0, 1, [4.0, 0.0])]), :average, 2, 1) == [:water(2.0)]
 }
 
 test "a coarse cell counts only for the ground that it owns" {
@@ -26,13 +23,13 @@ test "a coarse cell counts only for the ground that it owns" {
 
 test "a pixel that straddles two cells weighs them by area" {
   scene = Scene.new([row_of(0, 1, [0.0, 3.0, 9.0])])
-  expect averages(scene, 3, 2) == [:water(1.0), :water(7.0)]
+  expect painted_row(scene, :average, 3, 2) == [:water(1.0), :water(7.0)]
 }
 
 test "level water stays exactly level" {
   level: F32 = each(0.1, -7.3, 1e-44, F32.max_value(), F32.min_value())
   scene = Scene.new([row_of(0, 7, [level, level, level]), row_of(5, 1, [level, none, level])])
-  expect averages(scene, 21, each(1, 4, 13)).all(pixel => pixel == :water(level))
+  expect painted_row(scene, :average, 21, each(1, 4, 13)).all(pixel => pixel == :water(level))
 }
 
 test "each pixel is the mean of the water under it, and lies within its heights" (seed: u64) {

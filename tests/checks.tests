@@ -2,7 +2,7 @@
 
 import wavegrids { Mode, Pixel, Source, Viewport }
 import ./model { Cell, Part, RawGrid }
-import ./samples { scene_of }
+import ./scenes { scene_of }
 
 pub fn expect_mean(pixel: Pixel, parts: [Part]) {
   mean = model.mean(parts) else {

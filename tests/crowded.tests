@@ -5,7 +5,8 @@ import wavegrids { Grid, Layout, Mode, Pixel, Scene, Viewport }
 import ./checks { expect_pictures, expect_readings }
 import ./model { RawGrid }
 import ./runs { summary_of }
-import ./samples { any_cells, pixels_of, scene_of }
+import ./samples { any_cells, pixels_of }
+import ./scenes { scene_of }
 
 fn expect_model(grids: [RawGrid], view: Viewport) {
   expect_pictures(grids, view, (column, row) => model.parts_of(grids, view, column, row))

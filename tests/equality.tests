@@ -1,7 +1,8 @@
 import random
 import wavegrids { Mode, Picture, Scene, Viewport }
 import ./runs { summary_of }
-import ./samples { any_grids, any_view, pixels_of, row_of, scene_of }
+import ./samples { any_grids, any_view, pixels_of, row_of }
+import ./scenes { scene_of }
 
 const two_pixels = Viewport { x: 0, y: 0, width: 2, height: 1, columns: 2, rows: 1 }
 

@@ -5,7 +5,8 @@ import random
 import wavegrids { Layout, Mode, Scene, Viewport }
 import ./checks { expect_pictures, expect_readings }
 import ./model { RawGrid }
-import ./samples { any_cells, any_grids, any_view, pixels_of, row_of, scene_of }
+import ./samples { any_cells, any_grids, any_view, pixels_of, row_of }
+import ./scenes { scene_of }
 
 test "a cell of 1 unit shows inside one of 2^60, with no fine grid to pay for" {
   scene = Scene.new([row_of(0, 1 << 60, [1.0, 2.0]), row_of(1 << 59, 1, [5.0])])

@@ -1,7 +1,8 @@
 import random
 import wavegrids { Grid, Layout, Scene, Viewport }
 import ./checks { expect_readings }
-import ./samples { any_grids, grid_of, row_of, scene_of }
+import ./samples { any_grids, grid_of, row_of }
+import ./scenes { scene_of }
 
 const sea_layout = Layout { x: 0, y: 0, cell_width: 4, cell_height: 4, columns: 2, rows: 2 }
 const harbor_layout = Layout { x: 4, y: 4, cell_width: 2, cell_height: 2, columns: 2, rows: 2 }

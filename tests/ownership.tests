@@ -1,7 +1,8 @@
 import random
 import wavegrids { Grid, Layout, Scene }
 import ./model
-import ./samples { any_grids, scene_of }
+import ./samples { any_grids }
+import ./scenes { scene_of }
 
 test "every point is in one stretch, of the finest grid over it" (seed: u64) {
   var rng = random.new(seed)

@@ -1,11 +1,8 @@
 import random
-import wavegrids { Pixel, Scene, Viewport }
+import wavegrids { Scene, Viewport }
 import ./model
-import ./samples { any_grids, any_view, harbor, pixels_of, row_of, scene_of }
-
-fn peaks(scene: Scene, width: Int, columns: Int) -> List<Pixel> {
-  pixels_of(scene.paint(Viewport { x: 0, y: 0, width, height: 1, columns, rows: 1 }, :peak))
-}
+import ./samples { any_grids, any_view, harbor, painted_row, pixels_of, row_of }
+import ./scenes { scene_of }
 
 test "water, land and bare ground are told apart" {
   view = Viewport { x: 0, y: 1, width: 10, height: 1, columns: 10, rows: 1 }
@@ -16,23 +13,23 @@ test "water, land and bare ground are told apart" {
 }
 
 test "a dry cell isn't the peak of a trough" {
-  expect peaks(Scene.new([row_of(0, 1, [-3.0, none, -2.0])]), 3, 1) == [:water(-2.0)]
+  expect painted_row(Scene.new([row_of(0, 1, [-3.0, none, -2.0])]), :peak, 3, 1) == [:water(-2.0)]
 }
 
 test "a coarse crest doesn't show through a finer grid, wet or dry" {
   scene = Scene.new([row_of(0, 2, [1.0, none]), row_of(0, 6, [9.0])])
-  expect peaks(scene, 6, 3) == [:water(1.0), :dry, :water(9.0)]
+  expect painted_row(scene, :peak, 6, 3) == [:water(1.0), :dry, :water(9.0)]
 }
 
 test "a crest on a pixel's edge shows on both sides, however little of it is there" {
   scene = Scene.new([row_of(0, 1, [1.0, 7.0, 1.0])])
-  expect peaks(scene, 3, 2) == [:water(7.0), :water(7.0)]
-  expect peaks(scene, 3, 3) == [:water(1.0), :water(7.0), :water(1.0)]
+  expect painted_row(scene, :peak, 3, 2) == [:water(7.0), :water(7.0)]
+  expect painted_row(scene, :peak, 3, 3) == [:water(1.0), :water(7.0), :water(1.0)]
 }
 
 test "a scene with no grids is uncovered, and a bad viewport is refused" {
-  expect peaks(Scene.new([]), 5, 2) == [:uncovered, :uncovered]
-  expect peaks(harbor(), 0, 2) fails :not_positive
+  expect painted_row(Scene.new([]), :peak, 5, 2) == [:uncovered, :uncovered]
+  expect painted_row(harbor(), :peak, 0, 2) fails :not_positive
 }
 
 test "each pixel is exactly the greatest wet height under it" (seed: u64) {

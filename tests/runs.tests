@@ -3,7 +3,8 @@
 import random
 import wavegrids { Band, Hazard, Scene, Summary, Viewport }
 import ./model { RawGrid }
-import ./samples { any_cells, any_grids, coast, scene_of }
+import ./samples { any_cells, any_grids, coast }
+import ./scenes { scene_of }
 
 pub const calm = Band { low: -0.25, high: 0.25 }
 

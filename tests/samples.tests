@@ -1,12 +1,8 @@
 // Scenes for the tests.
 
 import random
-import wavegrids { Grid, Layout, Picture, Pixel, Scene, Viewport }
+import wavegrids { Grid, Layout, Mode, Picture, Pixel, Scene, Viewport }
 import ./model { RawGrid }
-
-pub fn scene_of(grids: [RawGrid]) -> Scene {
-  Scene.new(grids.map(raw => Grid.new(raw.layout, raw.heights, raw.dry)))
-}
 
 // Up to six grids near the origin, which overlap, tie, cut each other's cells and leave gaps.
 pub fn any_grids(edit rng: random.Rng) -> List<RawGrid> {
@@ -101,4 +97,9 @@ pub fn grid_of(layout: Layout, cells: [F32?]) -> Grid {
 
 pub fn pixels_of(picture: Picture) -> List<Pixel> {
   List.filled_by(picture.heights.size, i => picture.at(i % picture.columns, i / picture.columns))
+}
+
+// Paints one row of pixels, over the ground from (0, 0) to (width, 1).
+pub fn painted_row(scene: Scene, mode: Mode, width: Int, columns: Int) -> List<Pixel> {
+  pixels_of(scene.paint(Viewport { x: 0, y: 0, width, height: 1, columns, rows: 1 }, mode))
 }

@@ -2,7 +2,8 @@ import random
 import wavegrids { Grid, Layout, Scene, Source, Viewport }
 import ./checks { expect_sources }
 import ./model { RawGrid }
-import ./samples { any_grids, any_view, harbor, scene_of }
+import ./samples { any_grids, any_view, harbor }
+import ./scenes { scene_of }
 
 const view = Viewport { x: 0, y: 0, width: 12, height: 8, columns: 3, rows: 2 }
 

@@ -4,7 +4,8 @@ import ./model { Sighting }
 import ./runs {
   any_band, any_run, calm, expect_same, frames_of, hazards_of, passing_wave, summary_of,
 }
-import ./samples { any_view, close_view, coast, grid_of, pixels_of, row_of, scene_of, wide_view }
+import ./samples { any_view, close_view, coast, grid_of, pixels_of, row_of, wide_view }
+import ./scenes { scene_of }
 
 // Each pair is a height and its time.
 fn wave(

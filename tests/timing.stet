@@ -1,6 +1,6 @@
-// Scenes and a stopwatch, for the scripts that limit how long a call takes.
+// Viewports and a stopwatch, for the scripts that time a call.
 
-import wavegrids { Band, Grid, Layout, Mode, Scene, Summary, Viewport }
+import wavegrids { Band, Mode, Scene, Summary, Viewport }
 
 pub const calm = Band { low: -0.25, high: 0.25 }
 
@@ -20,12 +20,6 @@ pub const large_map = Viewport {
   height: 90_000,
   columns: 3840,
   rows: 2160,
-}
-
-// Square cells, which are all water of height 1.
-pub fn level_grid(x: Int, y: Int, cell_size: Int, columns: Int, rows: Int) -> Grid {
-  layout = Layout { x, y, cell_width: cell_size, cell_height: cell_size, columns, rows }
-  Grid.new(layout, List.filled(columns * rows, F32(1.0)), List.filled(columns * rows, false))
 }
 
 pub fn time_to_paint(scene: Scene, view: Viewport, mode: Mode) -> Duration {

@@ -1,11 +1,10 @@
 import random
-import wavegrids { Pixel, Scene, Viewport }
+import wavegrids { Scene, Viewport }
 import ./model
-import ./samples { any_grids, any_view, close_view, coast, pixels_of, row_of, scene_of, wide_view }
-
-fn troughs(scene: Scene, width: Int, columns: Int) -> List<Pixel> {
-  pixels_of(scene.paint(Viewport { x: 0, y: 0, width, height: 1, columns, rows: 1 }, :trough))
+import ./samples {
+  any_grids, any_view, close_view, coast, painted_row, pixels_of, row_of, wide_view,
 }
+import ./scenes { scene_of }
 
 test "a trough is the least water under a pixel, and land and bare ground are as in a peak" {
   scene = coast([0.5, -3.0], [4.0, none])
@@ -14,12 +13,12 @@ test "a trough is the least water under a pixel, and land and bare ground are as
 }
 
 test "a dry cell isn't the trough of a crest" {
-  expect troughs(Scene.new([row_of(0, 1, [3.0, none, 2.0])]), 3, 1) == [:water(2.0)]
+  expect painted_row(Scene.new([row_of(0, 1, [3.0, none, 2.0])]), :trough, 3, 1) == [:water(2.0)]
 }
 
 test "a coarse trough doesn't show through a finer grid, wet or dry" {
   scene = Scene.new([row_of(0, 2, [1.0, none]), row_of(0, 6, [-9.0])])
-  expect troughs(scene, 6, 3) == [:water(1.0), :dry, :water(-9.0)]
+  expect painted_row(scene, :trough, 6, 3) == [:water(1.0), :dry, :water(-9.0)]
 }
 
 test "a trough keeps its cell's bits, even the sign of a zero" {
