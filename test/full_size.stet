@@ -3,9 +3,10 @@
 // model. It times and checks gauge readings too.
 
 import random
-import wavegrids { Band, Mode, Picture, Pixel, Scene, Source, Summary, Viewport }
+import wavegrids { Band, Mode, Picture, Scene, Source, Summary, Viewport }
 import /tests/model { Cell, RawGrid, Sighting }
 import /tests/scenes { grids_of, rough_grid }
+import /tests/timing { best_time, time_to_paint }
 
 const calm = Band { low: -9.0, high: 9.0 }
 
@@ -53,14 +54,22 @@ fn agrees(picture: Picture, column: Int, row: Int, sources: [Source], mode: Mode
   }
 }
 
-fn time_view(edit rng: random.Rng, name: Str, scene: Scene, view: Viewport) {
+fn time_view(name: Str, scene: Scene, view: Viewport) {
+  label = "  {name}, {view.columns} x {view.rows}"
   for mode in Mode.all {
-    var best = 1h
-    for _ in 0..5 {
-      start = Clock.monotonic()
-      picture = scene.paint(view, mode)
-      best = min(best, Clock.monotonic() - start)
+    Console.print("{label}, {mode.name}: {time_to_paint(scene, view, mode)}")
+  }
 
+  // Each frame is earlier than the last, so that every covered pixel has to change.
+  var summary = Summary.new(view, calm)
+  Console.print("{label}, adding a frame: {best_time(round => summary.add(scene, -round))}")
+}
+
+// Each mode is painted several times, since the cores can share the work differently each time.
+fn check_against_sources(edit rng: random.Rng, scene: Scene, view: Viewport) {
+  for mode in Mode.all {
+    for _ in 0..5 {
+      picture = scene.paint(view, mode)
       for _ in 0..40 {
         (column, row) = (rng.below(view.columns), rng.below(view.rows))
         if not agrees(picture, column, row, scene.sources(view, column, row), mode) {
@@ -68,25 +77,11 @@ fn time_view(edit rng: random.Rng, name: Str, scene: Scene, view: Viewport) {
         }
       }
     }
-
-    Console.print("  {name}, {view.columns} x {view.rows}, {mode.name}: {best.ms()} ms")
   }
-}
-
-// Each frame is earlier than the last, so that every covered pixel has to change.
-fn time_summary(name: Str, scene: Scene, view: Viewport) {
-  var summary = Summary.new(view, calm), best = 1h
-  for time in reverse 0..5 {
-    start = Clock.monotonic()
-    summary.add(scene, time)
-    best = min(best, Clock.monotonic() - start)
-  }
-
-  Console.print("  {name}, {view.columns} x {view.rows}, adding a frame: {best.ms()} ms")
 }
 
 // Checks pixels at random, and pixels ever nearer the middle, where the finest grids are.
-fn check_view(edit rng: random.Rng, grids: [RawGrid], scene: Scene, view: Viewport) {
+fn check_against_model(edit rng: random.Rng, grids: [RawGrid], scene: Scene, view: Viewport) {
   var places = List<(Int, Int)>()
   for _ in 0..100 { places.push((rng.below(view.columns), rng.below(view.rows))) }
   for i in 1..12 {
@@ -119,10 +114,8 @@ fn is_same(source: Source, expected: model.Part) -> Bool {
     and source.share == expected.share
 }
 
-// Times readings against listing the sources of one unit at the same points, and checks them
-// against the model. Half the points are just outside a grid's corner, where neighbors can be
-// hidden.
-fn try_readings(edit rng: random.Rng, grids: [RawGrid], scene: Scene) {
+// Half the points are just outside a grid's corner, where neighbors can be hidden.
+fn any_points(edit rng: random.Rng, grids: [RawGrid]) -> List<(Int, Int)> {
   var points = List<(Int, Int)>()
   for _ in 0..200 {
     at = grids[rng.below(grids.size)].layout
@@ -131,41 +124,40 @@ fn try_readings(edit rng: random.Rng, grids: [RawGrid], scene: Scene) {
     points.push((at.x - 1, at.y + rng.below(8)))
   }
 
-  // Both read the same cells, so in a single round the first would warm the cache for the second.
-  var reading = 1h, listing = 1h, readings = List<Pixel>()
-  for _ in 0..5 {
-    start = Clock.monotonic()
-    readings = points.map(((x, y)) => scene.reading_at(x, y))
-    middle = Clock.monotonic()
-    for (x, y) in points {
-      _ = scene.sources(Viewport { x, y, width: 1, height: 1, columns: 1, rows: 1 }, 0, 0)
-    }
+  points
+}
 
-    (reading, listing) = (min(reading, middle - start), min(listing, Clock.monotonic() - middle))
-  }
-
+// Times readings against listing the sources of one unit at the same points.
+fn time_readings(scene: Scene, points: [(Int, Int)]) {
+  units = points.map(((x, y)) => Viewport { x, y, width: 1, height: 1, columns: 1, rows: 1 })
+  reading = best_time(_ => { _ = points.map(((x, y)) => scene.reading_at(x, y)) }, rounds: 5)
+  listing = best_time(_ => { _ = units.map(unit => scene.sources(unit, 0, 0)) }, rounds: 5)
   Console.print("  {points.size} readings: {reading}, and their sources: {listing}")
+}
 
-  for i, (x, y) in points {
-    if not model.is_mean(readings[i], model.parts_at(grids, x, y)) {
+fn check_readings(grids: [RawGrid], scene: Scene, points: [(Int, Int)]) {
+  for (x, y) in points {
+    if not model.is_mean(scene.reading_at(x, y), model.parts_at(grids, x, y)) {
       panic("the reading at ({x}, {y}) disagrees with the model")
     }
   }
 }
 
 fn try_scene(edit rng: random.Rng, name: Str, raw_grids: [RawGrid], views: [(Str, Viewport)]) {
-  grids = grids_of(raw_grids)
-  start = Clock.monotonic()
-  scene = Scene.new(grids)
-  Console.print("{name}: divided in {(Clock.monotonic() - start).ms()} ms")
+  // The grids are moved into the scene, so that copying their cells isn't timed.
+  var grids = grids_of(raw_grids), scene = Scene.new([])
+  dividing = best_time(_ => { scene = Scene.new(replace(edit grids, [])) }, rounds: 1)
+  Console.print("{name}: divided in {dividing}")
 
   for (view_name, view) in views {
-    time_view(edit rng, view_name, scene, view)
-    time_summary(view_name, scene, view)
-    check_view(edit rng, raw_grids, scene, view)
+    time_view(view_name, scene, view)
+    check_against_sources(edit rng, scene, view)
+    check_against_model(edit rng, raw_grids, scene, view)
   }
 
-  try_readings(edit rng, raw_grids, scene)
+  points = any_points(edit rng, raw_grids)
+  time_readings(scene, points)
+  check_readings(raw_grids, scene, points)
 }
 
 fn main() {

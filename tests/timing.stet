@@ -41,10 +41,11 @@ pub fn adds_quickly(name: Str, scene: Scene) -> Bool {
   is_quick
 }
 
-// Other work on the machine can only make a round slower.
-fn best_time<E>(work: fn(Int) fails E) -> Duration fails E {
+// Returns the shortest of several rounds, since other work on the machine can only make one slower.
+// `work` gets the round's number.
+pub fn best_time<E>(work: fn(Int) fails E, rounds: Int = 20) -> Duration fails E {
   var best = 1h
-  for round in 0..20 {
+  for round in 0..rounds {
     start = Clock.monotonic()
     work(round)
     best = min(best, Clock.monotonic() - start)
