@@ -2,7 +2,7 @@ import random
 import wavegrids { Scene, Viewport }
 import ./checks { expect_mean }
 import ./model
-import ./samples { any_grids, any_view, harbor, painted_row, row_of }
+import ./samples { any_grids, any_view, painted_row, row_of, sea_with_quay }
 import ./scenes { scene_of }
 
 test "dry cells and bare ground don't pull an average toward zero" {
@@ -18,7 +18,7 @@ test "water at height zero does count" {
 test "a coarse cell counts only for the ground that it owns" {
   // It has 12 units at height 1, beside 2 at height 8 and 2 that are dry.
   view = Viewport { x: 0, y: 0, width: 4, height: 4, columns: 1, rows: 1 }
-  expect harbor().paint(view, :average).at(0, 0) == :water(2.0)
+  expect sea_with_quay().paint(view, :average).at(0, 0) == :water(2.0)
 }
 
 test "a pixel that straddles two cells weighs them by area" {

@@ -4,17 +4,18 @@ import ./checks { expect_readings }
 import ./samples { any_grids, grid_of, row_of }
 import ./scenes { scene_of }
 
-const sea_layout = Layout { x: 0, y: 0, cell_width: 4, cell_height: 4, columns: 2, rows: 2 }
-const harbor_layout = Layout { x: 4, y: 4, cell_width: 2, cell_height: 2, columns: 2, rows: 2 }
+// A bay of four cells, and a marina of four finer ones that covers the last of them.
+const bay_layout = Layout { x: 0, y: 0, cell_width: 4, cell_height: 4, columns: 2, rows: 2 }
+const marina_layout = Layout { x: 4, y: 4, cell_width: 2, cell_height: 2, columns: 2, rows: 2 }
 
-fn sea() -> Grid { grid_of(sea_layout, [0.0, 4.0, 8.0, 20.0]) }
+fn bay() -> Grid { grid_of(bay_layout, [0.0, 4.0, 8.0, 20.0]) }
 
-fn harbor() -> Grid { grid_of(harbor_layout, [1.0, 2.0, 3.0, 4.0]) }
+fn marina() -> Grid { grid_of(marina_layout, [1.0, 2.0, 3.0, 4.0]) }
 
-fn dry_harbor() -> Grid { grid_of(harbor_layout, [none, none, none, none]) }
+fn dry_marina() -> Grid { grid_of(marina_layout, [none, none, none, none]) }
 
 test "a reading blends the four cells whose centers surround it" {
-  scene = Scene.new([sea()])
+  scene = Scene.new([bay()])
   expect scene.reading_at(2, 2) == :water(0.0)
   expect scene.reading_at(6, 6) == :water(20.0)
   expect scene.reading_at(3, 2) == :water(1.0)
@@ -23,7 +24,7 @@ test "a reading blends the four cells whose centers surround it" {
 }
 
 test "beyond the outermost centers, the slope isn't carried on" {
-  scene = Scene.new([sea()])
+  scene = Scene.new([bay()])
   expect scene.reading_at(0, 0) == :water(0.0)
   expect scene.reading_at(7, 0) == :water(4.0)
   expect scene.reading_at(0, 4) == :water(4.0)
@@ -32,7 +33,7 @@ test "beyond the outermost centers, the slope isn't carried on" {
 
 test "a point that no grid covers is uncovered" {
   (x, y) = each((8, 0), (0, 8), (-1, 3))
-  expect Scene.new([sea()]).reading_at(x, y) == :uncovered
+  expect Scene.new([bay()]).reading_at(x, y) == :uncovered
   expect Scene.new([]).reading_at(0, 0) == :uncovered
 }
 
@@ -46,7 +47,7 @@ test "a center can fall on a half unit" {
 }
 
 test "a reading comes from the finest grid, in either order" {
-  scene = Scene.new(if each(true, false) { [sea(), harbor()] } else { [harbor(), sea()] })
+  scene = Scene.new(if each(true, false) { [bay(), marina()] } else { [marina(), bay()] })
   expect scene.reading_at(6, 6) == :water(2.5)
   expect scene.reading_at(7, 6) == :water(3.0)
   expect scene.reading_at(4, 4) == :water(1.0)
@@ -54,7 +55,7 @@ test "a reading comes from the finest grid, in either order" {
 }
 
 test "a reading is dry where the finest grid is, even over coarse water" {
-  scene = Scene.new(if each(true, false) { [sea(), dry_harbor()] } else { [dry_harbor(), sea()] })
+  scene = Scene.new(if each(true, false) { [bay(), dry_marina()] } else { [dry_marina(), bay()] })
   expect scene.reading_at(6, 6) == :dry
   expect scene.reading_at(4, 1) == :water(2.0)
 }
@@ -90,30 +91,30 @@ test "a grid can reach either end of the numbers, with a cell as large as they a
 }
 
 test "a dry neighbor is left out, and isn't water of height zero or of what it stores" {
-  scene = Scene.new([grid_of(sea_layout, [0.0, 4.0, 8.0, none])])
+  scene = Scene.new([grid_of(bay_layout, [0.0, 4.0, 8.0, none])])
   expect scene.reading_at(3, 3) == :water(2.4)
   expect scene.reading_at(6, 3) == :water(4.0)
   expect scene.reading_at(4, 4) == :dry
 
-  pond = Scene.new([grid_of(sea_layout, [none, none, none, 20.0])])
+  pond = Scene.new([grid_of(bay_layout, [none, none, none, 20.0])])
   expect pond.reading_at(4, 4) == :water(20.0)
 }
 
 test "a neighbor that a finer grid hides is left out, whether that grid is wet or dry" {
-  scene = Scene.new([sea(), if each(true, false) { harbor() } else { dry_harbor() }])
+  scene = Scene.new([bay(), if each(true, false) { marina() } else { dry_marina() }])
   expect scene.reading_at(3, 3) == :water(2.4)
   expect scene.reading_at(6, 3) == :water(4.0)
 }
 
-// The rest of the sea's last cell, if there is any, is the unit at (7, 7).
+// The rest of the bay's last cell, if there is any, is the unit at (7, 7).
 test "several grids can hide a neighbor together, but one unit of its own keeps it in the blend" {
   left = Layout { x: 4, y: 4, cell_width: 3, cell_height: 4, columns: 1, rows: 1 }
   right = Layout { x: 7, y: 4, cell_width: 1, cell_height: 3, columns: 1, rows: 1 }
-  partly = Scene.new([sea(), grid_of(left, [1.0]), grid_of(right, [1.0])])
+  partly = Scene.new([bay(), grid_of(left, [1.0]), grid_of(right, [1.0])])
   expect partly.reading_at(3, 3) == :water(3.5)
 
   taller = Layout { ..right, cell_height: 4 }
-  wholly = Scene.new([sea(), grid_of(left, [1.0]), grid_of(taller, [1.0])])
+  wholly = Scene.new([bay(), grid_of(left, [1.0]), grid_of(taller, [1.0])])
   expect wholly.reading_at(3, 3) == :water(2.4)
 }
 

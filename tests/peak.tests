@@ -1,12 +1,12 @@
 import random
 import wavegrids { Scene, Viewport }
 import ./model
-import ./samples { any_grids, any_view, harbor, painted_row, pixels_of, row_of }
+import ./samples { any_grids, any_view, painted_row, pixels_of, row_of, sea_with_quay }
 import ./scenes { scene_of }
 
 test "water, land and bare ground are told apart" {
   view = Viewport { x: 0, y: 1, width: 10, height: 1, columns: 10, rows: 1 }
-  picture = harbor().paint(view, :peak)
+  picture = sea_with_quay().paint(view, :peak)
   expect pixels_of(picture)[..3] == [:water(1.0), :water(8.0), :dry]
   expect picture.at(8, 0) == :uncovered
   expect picture.heights[2] == -F32.infinity() and picture.heights[8].is_nan()
@@ -29,7 +29,7 @@ test "a crest on a pixel's edge shows on both sides, however little of it is the
 
 test "a scene with no grids is uncovered, and a bad viewport is refused" {
   expect painted_row(Scene.new([]), :peak, 5, 2) == [:uncovered, :uncovered]
-  expect painted_row(harbor(), :peak, 0, 2) fails :not_positive
+  expect painted_row(sea_with_quay(), :peak, 0, 2) fails :not_positive
 }
 
 test "each pixel is exactly the greatest wet height under it" (seed: u64) {

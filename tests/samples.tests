@@ -53,7 +53,7 @@ pub fn any_view(edit rng: random.Rng) -> Viewport {
 
 // Four coarse cells at heights 1, 2, 3 and 4. A fine grid of two cells, one of them dry, lies in
 // the middle of the first.
-pub fn harbor() -> Scene {
+pub fn sea_with_quay() -> Scene {
   sea = Layout { x: 0, y: 0, cell_width: 4, cell_height: 4, columns: 2, rows: 2 }
   quay = Layout { x: 1, y: 1, cell_width: 1, cell_height: 2, columns: 2, rows: 1 }
   Scene.new([

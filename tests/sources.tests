@@ -2,13 +2,13 @@ import random
 import wavegrids { Grid, Layout, Scene, Source, Viewport }
 import ./checks { expect_sources }
 import ./model { RawGrid }
-import ./samples { any_grids, any_view, harbor }
+import ./samples { any_grids, any_view, sea_with_quay }
 import ./scenes { scene_of }
 
 const view = Viewport { x: 0, y: 0, width: 12, height: 8, columns: 3, rows: 2 }
 
 test "a cell that's cut into pieces is listed once, with what's left of it" {
-  expect harbor().sources(view, 0, 0) == [
+  expect sea_with_quay().sources(view, 0, 0) == [
     Source { grid: 0, column: 0, row: 0, height: 1.0, share: 0.75 },
     Source { grid: 1, column: 0, row: 0, height: 8.0, share: 0.125 },
     Source { grid: 1, column: 1, row: 0, height: none, share: 0.125 },
@@ -24,11 +24,11 @@ test "a cell that fills a pixel has a share of exactly 1, whatever lies beside i
 }
 
 test "a cell that only touches a pixel isn't listed" {
-  expect harbor().sources(view, 2, 0).is_empty()
+  expect sea_with_quay().sources(view, 2, 0).is_empty()
 }
 
 test "a bad viewport is refused" {
-  expect harbor().sources(Viewport { ..view, columns: 0 }, 0, 0) fails :not_positive
+  expect sea_with_quay().sources(Viewport { ..view, columns: 0 }, 0, 0) fails :not_positive
 }
 
 test "a pixel's sources are the finest cells under it" (seed: u64) {
