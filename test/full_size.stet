@@ -6,9 +6,10 @@ import random
 import wavegrids { Band, Mode, Picture, Scene, Source, Summary, Viewport }
 import /tests/model { Cell, RawGrid, Sighting }
 import /tests/scenes { grids_of, rough_grid }
-import /tests/timing { best_time, time_to_paint }
+import /tests/timing { best_time }
 
 const calm = Band { low: -9.0, high: 9.0 }
+const rounds = 5
 
 // Five grids of 4,096 by 4,096 cells, each five times as fine as the last.
 fn nested_grids(edit rng: random.Rng) -> List<RawGrid> {
@@ -57,12 +58,14 @@ fn agrees(picture: Picture, column: Int, row: Int, sources: [Source], mode: Mode
 fn time_view(name: Str, scene: Scene, view: Viewport) {
   label = "  {name}, {view.columns} x {view.rows}"
   for mode in Mode.all {
-    Console.print("{label}, {mode.name}: {time_to_paint(scene, view, mode)}")
+    painting = best_time(_ => { _ = scene.paint(view, mode) }, rounds)
+    Console.print("{label}, {mode.name}: {painting}")
   }
 
   // Each frame is earlier than the last, so that every covered pixel has to change.
   var summary = Summary.new(view, calm)
-  Console.print("{label}, adding a frame: {best_time(round => summary.add(scene, -round))}")
+  adding = best_time(round => summary.add(scene, -round), rounds)
+  Console.print("{label}, adding a frame: {adding}")
 }
 
 // Each mode is painted several times, since the cores can share the work differently each time.
@@ -130,8 +133,8 @@ fn any_points(edit rng: random.Rng, grids: [RawGrid]) -> List<(Int, Int)> {
 // Times readings against listing the sources of one unit at the same points.
 fn time_readings(scene: Scene, points: [(Int, Int)]) {
   units = points.map(((x, y)) => Viewport { x, y, width: 1, height: 1, columns: 1, rows: 1 })
-  reading = best_time(_ => { _ = points.map(((x, y)) => scene.reading_at(x, y)) }, rounds: 5)
-  listing = best_time(_ => { _ = units.map(unit => scene.sources(unit, 0, 0)) }, rounds: 5)
+  reading = best_time(_ => { _ = points.map(((x, y)) => scene.reading_at(x, y)) }, rounds)
+  listing = best_time(_ => { _ = units.map(unit => scene.sources(unit, 0, 0)) }, rounds)
   Console.print("  {points.size} readings: {reading}, and their sources: {listing}")
 }
 
