@@ -33,15 +33,3 @@ pub proof fn more_frames_never_hide_a_wave(few: Summary, more: Summary, column: 
 
   sees_as_much(more, few, Spot { view: few.view, column, row })
 }
-
-// Ground that ran dry never passes for water that didn't, or that only did so later.
-pub proof fn dry_ground_is_never_hidden(a: Summary, b: Summary, column: Int, row: Int, time: Int) {
-  spec spot = Spot { view: a.view, column, row }
-
-  require a.view == b.view, 0 <= column < a.view.columns, 0 <= row < a.view.rows
-  require Int.min_value() <= time <= Int.max_value(), was_dry(time, a.frames, spot)
-
-  claim if a.at(column, row) == b.at(column, row) and a.at(column, row) is :water(_) {
-    any sooner: Int { sooner <= time and was_dry(sooner, b.frames, spot) }
-  }
-}

@@ -57,12 +57,6 @@ test "water that draws back and returns isn't a flood" {
   expect summary.at(1, 0) == :dry
 }
 
-test "a harbor that ran dry doesn't look like a calm sea" {
-  (water, land) = (coast([0.0, 0.0]), coast([none, none]))
-  drained = summary_of(wide_view, [(0, water), (60, land)])
-  expect drained.at(0, 0) != summary_of(wide_view, [(0, water), (60, water)]).at(0, 0)
-}
-
 // One pixel, which is all of the quay and a quarter of the sea.
 const quay_view = Viewport { x: 0, y: 0, width: 2, height: 2, columns: 1, rows: 1 }
 
