@@ -1,6 +1,6 @@
 // Draws overlapping simulation grids of different fineness into one picture of water heights,
-// using the finest data available and keeping dry land out of the water's averages. It also sums
-// up a whole run of them as hazard maps.
+// using the finest data available and keeping dry land out of the water's averages. It also reads
+// a gauge at any point, and sums up a whole run of frames as hazard maps.
 
 pub module
 
@@ -24,7 +24,7 @@ pub type Layout = grid.Layout
 pub type Mode = scene.Mode
 pub type Picture = picture.Picture
 pub type Pixel = picture.Pixel
-pub type Reading = record.Reading
+pub type Reading = record.Reading  // A wave's highest or lowest water. A gauge gives a Pixel.
 pub type Scene = scene.Scene
 pub type Source = scene.Source
 pub type Span = span.Span

@@ -2,7 +2,30 @@
 
 part of scene
 
-// Two identical runs never seem to differ.
+// Nothing that `at` can't see makes pictures differ, and all that it can see does.
+pub proof fn pictures_are_equal_just_when_their_pixels_are(a: Picture, b: Picture) {
+  spec are_alike = a.columns == b.columns and a.rows == b.rows and every row in 0..a.rows {
+    every column in 0..a.columns { agree_at(a, b, column, row) }
+  }
+
+  claim (a == b) == are_alike
+
+  prove every at in 0..a.heights.size {
+    if are_alike { pixel_of(a.heights[at]) == pixel_of(b.heights[at]) }
+  } by {
+    prove agree_at(a, b, at % a.columns, at / a.columns)
+  }
+}
+
+spec fn agree_at(a: Picture, b: Picture, column: Int, row: Int) -> Bool {
+  opaque
+
+  require 0 <= column < min(a.columns, b.columns), 0 <= row < min(a.rows, b.rows)
+
+  a.at(column, row) == b.at(column, row)
+}
+
+// Two identical paintings never seem to differ.
 pub proof fn painting_again_gives_an_equal_picture(scene: Scene, view: Viewport, mode: Mode) {
   claim if scene.paint(view, mode) returns first and scene.paint(view, mode) returns second {
     first == second

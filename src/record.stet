@@ -12,7 +12,8 @@ import ./run_rules {
   was_seen,
 }
 
-// A height, and the earliest time that it was reached.
+// A wave's highest or lowest water, and the earliest time that it was reached. This isn't a gauge's
+// reading, which is a Pixel.
 pub data Reading { height: F32, time: Int }
 
 // What the water did at one pixel.
