@@ -9,12 +9,10 @@ import ./mean { Measure, column_sum, columns_sum, is_shown, mean_of, tile_sum, t
 import ./peak { Direction, is_extreme_of }
 import ./picture { Picture, Pixel, pixel_of, uncovered_mark }
 import ./plan { Plan }
-import ./proofs/under {
-  Place, are_tiles_of, is_under, is_under_any, stored_in, under_is_contributing,
-}
+import ./proofs/under { Place, are_tiles_of, is_under, is_under_any, under_is_contributing }
 import ./rules {
-  Cell, Spot, contributes, covers, is_among_blended, is_blended, is_hidden, is_in, is_joined,
-  is_like_its_cell, is_near, is_own_cell, is_peak, is_trough, is_water_near, owns, water_in,
+  Cell, Spot, contributes, covers, is_among_blended, is_blended, is_hidden, is_in, is_like_its_cell,
+  is_near, is_own_cell, is_peak, is_trough, is_water_near, owns, water_in,
 }
 import ./span { Span }
 import ./stepping { Run, Walk, cell_in_run, cells_in_walk, run_is_inside, run_under }

@@ -6,10 +6,10 @@ import parallel
 import ./band { Band, BandError }
 import ./grid { Grid }
 import ./peak { Direction, is_extreme_of }
-import ./picture { Picture, Pixel, pixel_of, uncovered_mark }
+import ./picture { Picture, Pixel, uncovered_mark }
 import ./plan { Plan }
 import ./record { Hazard, Reading, Record, more_frames, no_frames, one_frame, reads_right }
-import ./rules { Spot, is_peak, is_trough }
+import ./rules { Spot }
 import ./run_rules { Frame, is_hazard, was_dry, was_seen }
 import ./scene { Scene, painted_strip }
 import ./strips { Strip }
