@@ -19,10 +19,7 @@ None.
 13. A gauge never blends water that meets its own cell only at a corner, between cells that are dry or completely hidden.
 
 ## Other rules
-- A grid with no cells is refused, and a scene with no grids paints every pixel as uncovered.
+- A scene may have no grids, and then paints every pixel as uncovered.
 - The ground is flat and doesn't wrap. A grid that crosses the date line has to be given at the x where it should appear.
 - A cell that only touches a pixel's edge doesn't contribute to it.
-- Ground that no grid covers is left out of an average, as dry ground is.
-- A picture holds heights, and the caller chooses the colors.
-- A scene is meant for up to some thousands of grids.
 - A gauge reading has to take no longer than listing one pixel's sources, or about twice as long among thousands of grids.

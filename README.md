@@ -1,12 +1,16 @@
 # wavegrids
 
-A Stet package that draws overlapping simulation grids of different fineness into one picture of
-water heights. Each piece of ground comes from the finest grid that covers it, dry land stays out of
-the water's averages, peaks and troughs, and any pixel can be traced to the cells that produced it.
-No giant fine grid is ever built. A gauge can be read at any point, and a whole run of frames can be
-summed up as hazard maps.
+Tsunami models compute on a coarse grid at sea, and on ever finer ones near harbors. This Stet
+package paints such grids into one picture of water heights. Each piece of ground comes from the
+finest grid that covers it, dry land never counts as water, and no giant fine grid is ever built.
 
-Add it to a program with `stet add PATH_TO_THIS_FOLDER waves/wavegrids`, and then:
+It can also list the cells behind any pixel, read a gauge at any point, and sum up a whole run as
+hazard maps.
+
+## Painting a picture
+Add the package to your program with `stet add PATH_TO_THIS_FOLDER waves/wavegrids`. Then make a
+*grid* from each rectangle of cells, and put the grids in a *scene*. A *viewport* says which ground to
+paint, and into how many pixels.
 
 ```stet
 import waves/wavegrids { Grid, Layout, Scene, Viewport }
@@ -16,66 +20,124 @@ fn main() {
   sea = Layout { x: 0, y: 0, cell_width: 4, cell_height: 4, columns: 2, rows: 1 }
   harbor = Layout { x: 6, y: 0, cell_width: 2, cell_height: 2, columns: 1, rows: 2 }
   scene = Scene.new([
-    Grid.new(sea, [0.5, 1.0], [false, false]),
+    Grid.new(sea, [0.5, 1.0], [false, false]),  // The heights, and then which cells are dry.
     Grid.new(harbor, [4.0, 0.0], [false, true]),
   ])
 
+  // One pixel for each cell of the sea.
   view = Viewport { x: 0, y: 0, width: 8, height: 4, columns: 2, rows: 1 }
   Console.print("{scene.paint(view, :average).at(1, 0)}")  // water(2)
   Console.print("{scene.paint(view, :peak).at(1, 0)}")  // water(4)
-
-  for source in scene.sources(view, 1, 0) {
-    Console.print("grid {source.grid}, row {source.row}: {source.share}")  // 0.5, 0.25 and 0.25
-  }
+  Console.print("{scene.paint(view, :trough).at(1, 0)}")  // water(1)
 }
 ```
 
-For a fuller start, demo/main.stet colors a tsunami nearing a harbor, and makes a highest-water
-map and an arrival map of a moving wave. It saves five BMP files:
+A cell *contributes* to a pixel if it has some ground under it that no finer grid covers. An average
+weighs the wet cells that contribute by that ground's area, a peak is the greatest of their heights,
+and a trough is the least. A pixel is `:dry` if none of its cells is wet, and `:uncovered` if it has
+no cells.
+
+A picture holds heights, and you choose the colors. demo/main.stet shows how, and saves five BMP
+files of a tsunami and its hazard maps:
 
     stet build demo/main.stet -o tmp/demo && tmp/demo
 
-## Calls
+## What's proved
+These hold for any grids and viewport, in every call that returns.
 
+- **Grids, viewports and calm bands** are accepted just when they're valid. A wet height is stored
+  unchanged, and a dry cell has no height.
+- **Each covered point** is in exactly one stretch of its row, which belongs to the finest grid over it.
+- **A peak or a trough** is exactly as described above.
+- **An average** never depends on a cell that doesn't contribute. If no wet cell contributes, it's dry
+  or uncovered just as a peak is.
+- **A pixel's sources** are just the cells that contribute to it, once each, in order and with their
+  own heights.
+- **Two pictures are equal** just when their columns, rows and pixels are. Painting the same scene,
+  viewport and mode twice gives equal pictures.
+- **A gauge** can be read at any point without a panic. It's water, dry or uncovered just where a
+  peak or a trough of that unit of ground is, and no water reaches it through a corner.
+- **A gauge's height** stays within those of the cells that it should blend, so level water reads
+  exactly its level. The code clamps its answer, so this doesn't show that the blend is right.
+- **A summary** gives just the heights and times that are described below, and its highest and lowest
+  pictures have those heights. The same frames give the same bits, however you order, repeat, split
+  or combine them.
+- **More frames** never lower a highest, raise a lowest, or lose or delay an arrival.
+- **Combining summaries** is refused just when their viewports or bands differ, and then changes
+  nothing.
+- **`Scene.new`, and the stepping through cells and pixels,** never overflow or panic, unless memory
+  runs out.
+
+src/rules.stet and src/run_rules.stet define these terms exactly, and are the files to read first.
+The proofs take it from Stet that a parallel loop gives a plain loop's result.
+
+## What's only tested
+The tests compare random scenes and runs with a plain model, tests/model.stet, which shares no code
+with the package. The scripts in test/ do the same for samples of full-size scenes.
+
+- **An average is water wherever a wet cell contributes, and is near the true mean.** It's proved to
+  match the formula in src/mean.stet, but that formula follows the painter's own steps.
+- **A gauge gives the bilinear blend,** as exactly as an average gives the mean.
+- **A source's share** is its fraction of the pixel, and a stretch is as long as it can be.
+- **A refused call** gives the right error.
+- **The other calls don't panic on valid input.** An index or a sum that isn't proved safe is checked
+  on every call. So is a pixel or a cell that you ask for, which panics if it's out of range.
+- **One core gives the same answers as several.**
+- **A tiny grid doesn't cost a giant one,** and a summary's memory doesn't grow with its frames.
+- **With a fine harbor in an ocean,** painting an average and adding a frame each take at most half as
+  long on four cores as on one.
+- **Adding a small frame to a large map** takes at most four times as long as painting its peaks.
+
+The full checks of the last two are in slow/, and need four idle cores. Run each by hand after a
+change to painting or adding, as in `stet build slow/busy_cores.stet -o tmp/x && tmp/x`.
+
+## Grids and pictures in detail
 | Call | What it does |
 |-|-|
 | `Grid.new(layout, heights, dry)` | Takes F32 heights and dry flags, row by row. A dry cell's height can be anything, even NaN. It fails if a size isn't positive, a list has the wrong length, or a wet height isn't finite. |
-| `Scene.new(grids)` | Works out who owns the ground, once for any number of pictures. The grids can come in any order, and needn't line up or lie inside each other. |
-| `scene.paint(view, mode)` | Paints `:average`, `:peak` (greatest) or `:trough` (least) heights, on all cores. It fails if a size of the viewport isn't positive. |
-| `picture.at(column, row)` | Returns `:water(height)`, `:dry` if no cell there is wet, or `:uncovered` if there are no cells. |
-| `picture.heights` | All the pixels, row by row, with minus infinity for dry and NaN for uncovered. |
-| `picture == other` | Is true just when their columns and rows match, and each pair of pixels is both uncovered, both dry, or water of equal height. Zero equals minus zero. Compare pictures and not their `heights`, where NaN equals nothing. |
-| `scene.sources(view, column, row)` | Lists the cells under a pixel, each with its height (none if it's dry) and its share of the pixel's area. A grid is named by its position in `scene.grids`. |
-| `scene.reading_at(x, y)` | Reads a gauge at any point, as described below. Like `picture.at`, it returns a `Pixel`. |
-| `scene.stretches(y)` | Lists which grid owns each stretch of one row of ground. |
 | `grid.height_at(column, row)` | Returns a cell's height, or none if it's dry. |
+| `Scene.new(grids)` | Works out who owns the ground, once for any number of pictures. The grids can come in any order, and needn't line up or lie inside each other. |
+| `scene.paint(view, mode)` | Paints a picture. It fails if a size of the viewport isn't positive. |
+| `scene.sources(view, column, row)` | Lists a pixel's cells in order of grid, row and column, each with its height and its `share` of the pixel's area. A grid is named by its position in `scene.grids`. |
+| `scene.stretches(y)` | Lists which grid owns each stretch of one row of ground. |
+| `picture.at(column, row)` | Returns a `Pixel`, which is `:water(height)`, `:dry` or `:uncovered`. |
+| `picture.heights` | Has all the pixels, row by row, with minus infinity for dry and NaN for uncovered. NaN equals nothing, so compare pictures and not these lists. In pictures, zero equals minus zero. |
 
-Asking for a pixel or a cell that's out of range panics, as an index does.
+- The grid with the smaller cell area is finer, and the later one wins a tie.
+- Row 0 has the least y, in grids and pictures alike. If your y points north and your screen starts
+  at the top, draw the last row first.
+- Positions and sizes are whole numbers in a unit that you choose, and a tiny unit costs nothing. Far
+  edges, a grid's width and height, and a viewport's `width * columns`, `height * rows` and
+  `columns * rows` must each fit in an Int, or the call fails with `:too_large`.
+- An average uses 64-bit sums. In the tests it stays within the heights under its pixel, and its
+  error is at most one F32 rounding plus 5e-14 times the largest height's size. So huge heights that
+  cancel lose small ones: 1e20, 3 and -1e20 average to 0. With a billion rows of cells under a pixel,
+  level water can be off in its last bit.
 
 ## Reading a gauge
-With the scene above:
+`scene.reading_at(x, y)` returns a `Pixel` too. These lines can go at the end of `main` above:
 
 ```stet
-Console.print("{scene.reading_at(3, 2)}")  // water(0.625), a quarter of the way from 0.5 to 1
-Console.print("{scene.reading_at(7, 1)}")  // water(4), as the harbor's dry cell is left out
+Console.print("{scene.reading_at(3, 2)}")  // water(0.625)
+Console.print("{scene.reading_at(7, 1)}")  // water(4)
 Console.print("{scene.reading_at(7, 2)}")  // dry
 Console.print("{scene.reading_at(8, 2)}")  // uncovered
 ```
 
-- A point belongs to the grid and the cell that own the ground from x to x + 1 and from y to y + 1.
-  The reading is `:uncovered` if there's none, and `:dry` if that cell is dry.
-- Otherwise it's the bilinear blend, at exactly (x, y), of the four cells of that grid whose centers
-  surround the point. Beyond the outermost centers it uses just the outermost column or row. It
-  never reaches into another grid, so it can jump where the owner changes.
-- **A neighbor is left out if it's dry, or if finer grids hide all of it.** The other cells' weights
-  are then scaled up to make a whole. A neighbor that still owns any ground has its full weight.
-- **Water doesn't come through a corner.** If both neighbors beside the point's own cell are left
-  out, so is the one that's diagonally opposite. So a gauge doesn't read across a diagonal wall.
+- A point belongs to the cell that owns the ground from x to x + 1 and from y to y + 1. The gauge is
+  uncovered if there's no such cell, and dry if that cell is.
+- Otherwise it reads the bilinear blend, at exactly (x, y), of the four cells of that grid whose
+  centers surround the point. Beyond the outermost centers it uses just the outermost column or row.
+  It never reaches into another grid, so it can jump where the owner changes.
+- A neighbor is left out if it's dry or if finer grids hide all of it, and the other weights are
+  scaled up to make a whole. A neighbor that's only partly hidden counts in full.
+- If both neighbors beside the point's own cell are left out, so is the one that's diagonally
+  opposite. So a gauge doesn't read across a diagonal wall.
 
 ## Summing up a run
-A `Summary` turns any number of frames into hazard maps. A frame is a scene and a time, which is any
-Int in a unit that you choose. Frames can come in any order, share a time and have different grids.
-You can read the summary at any point, and go on adding.
+A *frame* is a scene and a time, which is any Int in a unit that you choose. A `Summary` turns frames
+into hazard maps. They can come in any order, share a time and have different grids, and you can read
+the summary at any point and go on adding. To try these lines, import `Band` and `Summary` too:
 
 ```stet
 var summary = Summary.new(view, Band { low: -0.25, high: 0.25 })
@@ -89,149 +151,63 @@ if summary.at(1, 0) is :water(wave) {
 
 | Call | What it does |
 |-|-|
-| `Summary.new(view, band)` | Starts with no frames. The band is the F32 heights that count as calm, ends included. It fails for a viewport that `paint` would refuse, or if an end of the band isn't finite, or `low` is above `high`. |
-| `summary.add(scene, time)` | Adds a frame, on all cores, and keeps none of its cells. |
-| `summary.combine(other)` | Adds all of another summary's frames. It fails, and changes nothing, if their viewports or bands differ. |
-| `summary.at(column, row)` | Returns `:water(wave)` if the pixel was ever water. Otherwise it's `:dry` if any frame covered it, or else `:uncovered`. It panics if the pixel is out of range. |
+| `Summary.new(view, band)` | Starts with no frames. The band is the heights that count as calm, ends included. It fails for a viewport that `paint` would refuse, or if an end of the band isn't finite, or `low` is above `high`. |
+| `summary.add(scene, time)` | Adds a frame. |
+| `summary.combine(other)` | Adds all of another summary's frames. |
+| `summary.at(column, row)` | Returns `:water(wave)` if the pixel was ever water. Otherwise it's `:dry` if any frame covered it, or else `:uncovered`. |
 | `summary.highest()`, `summary.lowest()` | Return those heights as ordinary pictures. |
 
-| A wave's | Is |
+| A wave's field | What it holds |
 |-|-|
-| `highest`, `lowest` | The greatest or least wet `height` that contributed in any frame, and the earliest `time` it was reached. Zero and minus zero are equal, and both are given as zero. |
+| `highest`, `lowest` | The greatest or least wet `height` that contributed in any frame, and the earliest `time` it was reached. Minus zero is given as zero. Their type is `Reading`, which has nothing to do with gauges. |
 | `arrival` | The earliest time when a wet cell that contributed was strictly above or below the band, if there was one. |
-| `flooding` | The earliest time when the pixel was water, but only if it was dry at a strictly earlier time. Uncovered isn't dry. One wet cell makes a pixel water, so a pixel that's partly sea from the start never floods. |
-| `dry_time` | The earliest time when the pixel was dry, if it ever was, before or after it was water. Dry means as in a picture of that frame, so uncovered and partly wet don't count. |
+| `flooding` | The earliest time when the pixel was water, but only if it was dry at a strictly earlier time. |
+| `dry_time` | The earliest time when the pixel was dry, if it ever was, before or after it was water. |
 
-**A dry time with no flooding can mean either a harbor that drained, or a quay whose grid came
-late,** so that coarse sea lay over it at first. The frames can't always tell them apart.
+Dry means what it does in a picture, so an uncovered or partly wet pixel isn't dry. A pixel that's
+partly sea from the start never floods.
 
-**Warning: each frame is judged by its own grids.** A coarse cell counts wherever nothing finer
-covers it in that frame, even if another frame has a finer grid there. So when a harbor's grid is
-missing from one frame, the coarse sea over its quay gives the quay a height, and can give it an
-arrival or a flooding. To avoid that, leave the coarse grids out of the scenes that you add.
+**Each frame is judged by its own grids, so take care if a fine grid is missing from some frames.**
+- If you keep the coarse grids, the coarse sea lies over the quay in those frames. That gives the quay
+  a height, and can give it a false arrival or flooding. If such a frame is the earliest, it hides a
+  real flooding. So a dry time with no flooding can mean a harbor that drained, or a grid that came
+  late.
+- If you leave the coarse grids out, **a wave that passes while the fine grid is missing is lost,**
+  and nothing in the summary shows the gap. Say that the sea is at 0, 3 and 0.125 in three frames, and
+  the harbor's grid is missing from the second. With the sea, the harbor's highest is 3 and it has an
+  arrival. Without the sea, its highest is 0.125 and it has none.
 
-## Positions
-- Positions and sizes are whole numbers, in a unit that you choose, such as a millimeter or your
-  finest cell. A tiny unit costs nothing. Far edges, a grid's width and height, and a viewport's
-  `width * columns`, `height * rows` and `columns * rows` must each fit in an Int, or the call fails
-  with `:too_large`. A picture that doesn't fit in memory isn't refused, and runs out of it.
-- Row 0 has the least y, in grids and pictures alike. If your y points north and your screen starts
-  at the top, draw the last row first.
-- The grid with the smaller cell area is finer, and the later one wins a tie. Where a finer grid
-  covers part of a coarse cell, the rest of that cell still counts.
-- Every cell that owns any ground under a pixel contributes to it. An average weighs the wet ones by
-  that area, with 64-bit sums that are rounded to F32 at the end.
+You avoid both by having the fine grid in every frame.
 
-## Speed
-test/full_size.stet measures these. They're from four cores of an EPYC server, and a Xeon took two
-to five times as long. The times at the end of this section are from the Xeon.
+## Speed and memory
+All of these figures were measured together, on four cores of one EPYC server. The first table is
+from test/full_size.stet. A trough takes about as long as a peak.
 
-| Scene | `Scene.new` | 640 × 480, peak / average | 3840 × 2160, peak / average |
+| Scene | `Scene.new` | Pixels | Peak | Average | Adding a frame |
+|-|-|-|-|-|-|
+| 5 nested grids, 84 million cells | under 1 ms | 640 × 480 | 6 ms | 19 ms | 11 ms |
+| | | 3840 × 2160 | 21 ms | 29 ms | 43 ms |
+| 10,001 scattered grids, 40 million cells | 18 ms | 640 × 480 | 11 ms | 18 ms | 20 ms |
+| | | 3840 × 2160 | 32 ms | 43 ms | 56 ms |
+
+| Scene, at 3840 × 2160 | Peak | Average | Adding a frame |
 |-|-|-|-|
-| 5 nested grids, 84 million cells | under 1 ms | 5 / 15 ms | 13 / 25 ms |
-| 10,001 scattered grids, 40 million cells | 17 ms | 11 / 15 ms | 28 / 34 ms |
+| One small harbor in an empty map | 0.8 ms | 2 ms | 0.1 ms |
+| Coarse cells that fill the map | 2.5 ms | 6 ms | 10 ms |
 
-A trough takes about as long as a peak. Adding a frame to a summary takes longer the more pixels it
-covers:
+Painting and adding use all cores, and never read a cell that's hidden or out of view. They share out
+strips of 16 rows of pixels, and split a strip into rows if it has much of the work and about 64 or
+more cells to a pixel. One row is never split, so a harbor that fits under it is read by one core.
 
-| The frame | Adding it, against painting its peaks |
-|-|-|
-| A small one in a large map | A tenth as long for one harbor, and about as long for strips that run the map's height |
-| Fine cells that fill the map, as above | 2 to 3 times as long |
-| Coarse cells that fill the map | 4 to 6 times as long on the EPYC, about 7 on the Xeon, and up to 8 on one core |
+A cell or a picture's pixel takes 4 bytes, and a summary takes 56 bytes a pixel. A picture that
+doesn't fit in memory isn't refused, and runs out of it.
 
-A summary takes 56 bytes a pixel, however many frames it has. test/long_run.stet peaks at about
-20 MB after 10 frames, and the same after 1,000.
-
-Painting and adding share out the work in strips of 16 rows of pixels. A strip that has much of the
-work, as over a fine harbor in an ocean, is shared out row by row. **The work under a single row of
-pixels is never shared,** so a harbor that fits under one row is read by one core. A strip also stays
-whole if its cells are too few to pay for splitting it, which takes 64 or more to a pixel. So a
-viewport with very few rows, over coarse cells, can't keep every core busy.
-
-A cell or a picture's pixel takes 4 bytes, and painting never reads a cell that's hidden or out of
-view. `Grid.new` takes about 1.3 ns a cell. Two things get slow with very many grids:
+**A scene is meant for up to some thousands of grids.** Very many of them cost time and memory:
+- Long grids that cross cut the ground into very many pieces. An ocean under 2,500 thin grids each
+  way took **1.1 GB** to divide and paint at 1920 × 1080.
 - `Scene.new` takes time in proportion to the number of grids times the number that cross one row.
-  20,000 small grids along an east-west coast, each at a slightly different y, took 11 s. They took
+  It took 4 s for 20,000 small grids along an east-west coast, each at a slightly different y. It took
   under 0.1 s with their edges on a shared lattice, or along a north-south coast.
-- Each call of `sources` or `stretches` looks through the whole scene. `sources` took 0.3 ms among
-  10,000 grids and 12 ms among 100,000, so it suits a few pixels, and not a whole picture.
-  `reading_at` searches the scene too. It's usually quicker than `sources`, but among thousands of
-  grids it can take about twice as long.
-
-## What's proved, and what's tested
-A cell *contributes* to a pixel if it has some ground under it that no finer grid covers.
-src/rules.stet says that exactly, in terms of your layouts and viewport, and is the file to read
-first. src/run_rules.stet does the same for summaries. The lemmas are in src/proofs.
-
-Proved, for any grids and viewport, and for every call that returns:
-- **Grids and viewports.** Exactly the valid ones are accepted. A wet height is stored unchanged, and
-  a dry cell has no height, whatever you gave for it.
-- **Ownership.** `scene.stretches` gives every covered point to exactly one stretch, which belongs to
-  the finest grid over it.
-- **Peaks.** `picture.at` is exactly the greatest wet height among the cells that contribute to that
-  pixel. It's `:dry` if all of them are dry, and `:uncovered` if there are none.
-- **Troughs.** The same, with the least wet height. So they're dry or uncovered just where peaks are.
-- **Averages.** Changing the height or the dry flag of a cell that doesn't contribute never changes
-  the pixel. With no wet cell to contribute, the pixel is `:dry` or `:uncovered`, as a peak would be.
-  Each pixel also matches the formula in src/mean.stet bit for bit. That formula follows the
-  painter's own steps, so it's only tested that it gives the mean by area.
-- **Equal pictures.** Two pictures are equal just when their columns, rows and pixels are. Painting
-  the same scene, viewport and mode twice gives equal pictures.
-- **Sources.** The list has each cell that contributes, once and with its own height, and has no
-  other. It's in order of grid, then row, then column.
-- **Readings.** Every point has one, with no overflow or panic. It's water, dry or uncovered just
-  where a peak or trough picture of that unit of ground is. Where a reading is dry or uncovered, an
-  average of that unit is too.
-- **A reading's range.** It's never above the highest, or below the lowest, of the cells that it
-  should blend. Those are the ones whose centers surround the point, apart from any that's dry,
-  completely hidden or behind a diagonal wall. So level water reads exactly its level. The code
-  clamps its answer to that range, so this doesn't show that the blend is right.
-- **Diagonal walls.** If both neighbors beside a point's own cell are dry or completely hidden, the
-  reading is exactly that cell's height, whatever is diagonally opposite.
-- **Summaries.** After any adding and combining, `summary.at` gives just the heights and times that
-  are described above. A cell gives no height or arrival in a frame where it's dry or doesn't
-  contribute. The highest and lowest pictures have the same heights as `summary.at`.
-- **Order.** Two summaries of the same viewport, band and frames agree at every pixel, bit for bit,
-  whatever the order, the repeats or the splitting.
-- **More frames** never lower a highest, raise a lowest, or lose or delay an arrival
-  (src/run_laws.stet). They can remove a flooding: a quay shows none if the earliest frame has no
-  harbor grid yet, and so has coarse sea over it.
-- **A summary's refusals.** Exactly the valid viewports and bands are accepted. Combining is refused
-  just when the viewports or bands differ, and then changes nothing.
-
-It's also proved that `Scene.new`, and the stepping through cells and pixels, never overflow or
-panic, unless memory runs out. The proofs take it from Stet that a parallel loop gives a plain loop's
-result.
-
-Only tested:
-- **That an average shows water wherever a wet cell contributes, and is near the true mean.** With
-  heights of every size, tests find that it's between the least and greatest under the pixel. Its
-  error is at most one F32 rounding, plus 5e-14 times the size of the largest. So huge heights that
-  cancel lose small ones: 1e20, 3 and -1e20 average to 0. The error grows with the cells under a
-  pixel: with a billion rows of them, level water can be off in its last bit.
-- **That a reading is the bilinear blend,** in which a neighbor that's left out has no weight and
-  every other has its own. Tests hold it to the same error as an average.
-- **That a source's `share` is its fraction of the pixel,** which is above 0, at most 1, and exactly 1
-  for a cell that fills it.
-- **Which error a refused call gives,** and that a stretch is as long as it can be.
-- **That a pixel or a cell out of range panics.** That's checked at run time, on every call.
-- **That the rest of `Grid.new`, `paint` and `sources`, and a summary's calls, don't panic on valid
-  input.** Indexes and integer arithmetic that the compiler can't prove safe are checked at run time.
-- **That a summary's memory doesn't grow with its frames,** by test/long_run.stet.
-- **That one core gives the same answers as several,** by test/any_cores.stet.
-- **That a fine harbor takes at most half as long on four cores as on one,** by slow/busy_cores.stet.
-- **That adding a small frame to a large map takes at most four times as long as painting its
-  peaks,** by test/large_map.stet for one harbor, and slow/small_frames.stet for other shapes.
-- **That a tiny grid doesn't cost a giant one,** by painting a cell of 1 unit inside one of 2^60. The
-  other times above are measured, and no test limits them.
-
-The scripts in slow/ need four idle cores, so `stet test --scripts` doesn't run them. Run each by
-hand after a change to painting or adding, as in `stet build slow/busy_cores.stet -o tmp/x && tmp/x`.
-
-The tests compare peaks, troughs, averages and sources with a plain model that shares no code with
-the package. They check every pixel of random scenes, including crowded ones, long ones and ones with
-cells up to 2^57 units wide, and of scenes where 300 grids cross one row. They check readings at the
-pixels' corners in such scenes, and at every point of small ones. They compare summaries of random
-runs with it after every frame. test/full_size.stet checks about 100 pixels of each full-size picture
-and summary, and 400 readings of each scene, against the same model.
+- Each call of `sources`, `stretches` or `reading_at` searches the whole scene, so they suit a few
+  places and not a whole picture. Among the 10,001 grids above, `sources` took 0.26 ms and a gauge
+  took 0.05 ms.

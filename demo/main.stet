@@ -124,7 +124,8 @@ fn save_painting(name: Path, scene: Scene, view: Viewport, mode: Mode) {
 
 // Each frame has a coarse grid of the whole ocean, and a finer one that follows the wave east.
 // Where they disagree about the shore, a few pixels are water only before or after the wave, and
-// show as calm. README.md says how to avoid that.
+// show as calm. Leaving out the coarse grid would be worse, since any wave that passed outside the
+// fine one would be lost. README.md describes both risks.
 fn save_hazard_maps(view: Viewport) {
   var summary = Summary.new(view, Band { low: -0.25, high: 0.25 })
   for seconds in 0..run_seconds by 3 {
