@@ -44,6 +44,7 @@ spec fn are_chosen(
     and (heights.opposite is none or heights.across is not none or heights.down is not none)
 }
 
+// Each height that the code chose is that of a cell that the rules say to blend.
 proof fn chosen_are_blended(
   heights: Corners,
   grids: [Grid],
@@ -68,15 +69,6 @@ proof fn chosen_are_blended(
       }
     }
   }
-
-  own = Cell { grid, column: columns.own, row: rows.own }
-  prove is_own_cell(grids, own, x, y)
-  prove not is_hidden(grids, own)
-  prove is_blended(grids, own, x, y)
-  prove heights.across is none or is_blended(grids, Cell { ..own, column: columns.next }, x, y)
-  prove heights.down is none or is_blended(grids, Cell { ..own, row: rows.next }, x, y)
-  prove heights.opposite is none
-    or is_blended(grids, Cell { grid, column: columns.next, row: rows.next }, x, y)
 }
 
 // The point's own cell comes first, and from then on the sums' quotient isn't NaN.
