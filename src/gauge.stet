@@ -93,9 +93,8 @@ fn owns_any_of(tiles: [Tile], near: Tile, x: Span, y: Span) -> Bool {
   near.meets(x, y) or has_tile_in(tiles, near.grid, x, y)
 }
 
-fn has_tile_in(tiles: [Tile], grid: Size, x: Span, y: Span) -> Bool {
-  // With a copy of this loop for each neighbor, readings among thousands of grids were slower.
-  hint.no_inline()
+// This search can be long. Without `simd`, each neighbor gets a copy of it, and that's slower.
+simd fn has_tile_in(tiles: [Tile], grid: Size, x: Span, y: Span) -> Bool {
   tiles.any(tile => tile.grid == grid and tile.meets(x, y))
 }
 

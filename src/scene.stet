@@ -2,7 +2,6 @@
 
 part gauge, laws, sources, proofs/gauge, proofs/laws, proofs/scene
 
-import hint
 import ./average
 import ./grid { CellAxis, Grid, dry_mark }
 import ./mean { Measure, column_sum, columns_sum, is_shown, mean_of, tile_sum, total, waterless }
